@@ -1,0 +1,75 @@
+// A script lists what happens during a rehearsal, and its times are the made-up clock:
+//
+//     2027-01-06 23:59:58 INFO backup started
+//     2027-01-06 23:59:59 restart
+import time
+
+const byte_order_mark = "\u{feff}"
+
+pub table Level | label: Str {
+  debug         | "DEBUG"
+  info          | "INFO"
+  warn          | "WARN"
+  error         | "ERROR"
+}
+
+pub data Message { level: Level, text: Text }
+pub type Action = log(Message) | restart
+pub data Event { line_number: Int, at: Moment, action: Action }
+
+pub table Problem | message: Str {
+  not_utf8        | "the line isn't UTF-8"
+  bad_date        | "expected a date such as 2027-01-06"
+  bad_time        | "expected a time such as 23:59:58 after the date"
+  bad_action      | "expected DEBUG, INFO, WARN, ERROR or restart after the time"
+  after_restart   | "expected nothing after restart"
+}
+
+pub data InvalidLine { line_number: Int, problem: Problem }
+
+// Splits off the first word. Several spaces may follow it, as they do in a log's padded columns.
+fn first_word(text: Str) -> (Str, Str) {
+  (word, rest) = text.cut(' ')
+  (word, (rest else "").trim_start())
+}
+
+// A log line shows whole seconds, so the other forms that `TimeOfDay.parse` reads are refused.
+fn parse_time(text: Str) -> time.TimeOfDay? {
+  if text.size == "HH:MM:SS".size { time.TimeOfDay.parse(text) } else { none }
+}
+
+fn parse_action(text: Str) -> Action {
+  (word, rest) = first_word(text)
+  if word == "restart" {
+    if not rest.is_empty() { fail Problem.after_restart }
+    return :restart
+  }
+
+  level = Level.all.first_where(level => level.label == word) else fail Problem.bad_action
+  :log(Message { level, text: rest })
+}
+
+fn parse_event(line_number: Int, line: [u8]) -> Event {
+  text = line.utf8() else fail Problem.not_utf8
+  (date_text, after_date) = first_word(text)
+  (time_text, after_time) = first_word(after_date)
+  date = time.Date.parse(date_text) else fail Problem.bad_date
+  time_of_day = parse_time(time_text) else fail Problem.bad_time
+  Event { line_number, at: date.at(time_of_day), action: parse_action(after_time) }
+}
+
+pub fn parse(source: [u8]) -> List<Event> {
+  var events = List<Event>(), line_number = 0
+  for raw_line in (source.strip_prefix(byte_order_mark) else source).split('\n') {
+    line_number += 1
+    line = raw_line.trim()
+    if line.is_empty() or line.starts_with("#") { continue }
+    event = parse_event(line_number, line) catch problem {
+      fail InvalidLine { line_number, problem }
+    }
+
+    events.push(event)
+  }
+
+  events
+}

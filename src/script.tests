@@ -1,0 +1,51 @@
+fn moment(text: Str) -> Moment { time.parse(text) else panic("the test's time is valid") }
+
+test "a script has messages and restarts, with comments and blank lines between" {
+  source =
+    "\u{feff}# A night\r\n2027-01-06 23:59:58 WARN  disk  is full \r\n\n2027-01-07 00:00:01 restart"
+  expect parse(source) == [
+    Event {
+      line_number: 2,
+      at: moment("2027-01-06T23:59:58Z"),
+      action: :log(Message { level: :warn, text: "disk  is full" }),
+    },
+    Event { line_number: 4, at: moment("2027-01-07T00:00:01Z"), action: :restart },
+  ]
+}
+
+test "a script may be empty" { expect parse("").is_empty() }
+
+test "a message may be empty, or look like a restart" {
+  text = each("", "restart", "# not a comment")
+  expect parse("2027-01-06 09:00:00 INFO {text}")[0].action == :log(Message { level: :info, text })
+}
+
+test "the clock may go backward, and cover every four-digit year" {
+  events = parse("9999-12-31 23:59:59 restart\n0000-01-01 00:00:00 restart")
+  expect events.map(event => event.at)
+    == [moment("9999-12-31T23:59:59Z"), moment("0000-01-01T00:00:00Z")]
+}
+
+fn problem_in(line: [u8]) -> Problem? {
+  _ = parse(line) catch invalid { return invalid.problem }
+  none
+}
+
+test problem_in {
+  "hello"                           => :bad_date
+  "2027-02-29 09:00:00 INFO a"      => :bad_date
+  "2027-01-06"                      => :bad_time
+  "2027-01-06 09:00 INFO a"         => :bad_time
+  "2027-01-06 24:00:00 INFO a"      => :bad_time
+  "2027-01-06 09:00:00.5 INFO a"    => :bad_time
+  "2027-01-06 09:00:00"             => :bad_action
+  "2027-01-06 09:00:00 info a"      => :bad_action
+  "2027-01-06 09:00:00 restart now" => :after_restart
+}
+
+test "a mistake is reported with its line" {
+  expect parse(concat(["# first\n2027-01-06 09:00:00 INFO ", [0xff]])) fails InvalidLine {
+    line_number: 2,
+    problem: :not_utf8,
+  }
+}
