@@ -5,3 +5,4 @@ limits src/main.stet
   may read args
 
 foreign src/line_format sandboxed
+foreign src/old_logger sandboxed

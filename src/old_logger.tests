@@ -1,0 +1,66 @@
+// These tests call the real C code, which writes to a temporary folder.
+import ./changes { Written }
+
+const roomy = Settings { max_bytes: 1000, backups: 20 }
+
+fn second(count: Int) -> Moment { Moment.from_seconds(count) }
+
+fn files_in(out: grants.Writable) -> List<(Text, Text)> {
+  stored_files(out).map(file => (copy file.name, file.contents.utf8_lossy()))
+}
+
+test "a file is closed only once it has reached the limit, and the oldest is pruned" {
+  out = grants.writable("out")
+  var logger = Logger.open(out, folder_name, Settings { max_bytes: 29, backups: 1 })
+  for text in ["a", "b", "c", "d"] { _ = logger.write(second(0), "INFO", text) }
+  expect logger.write(second(0), "INFO", "e")
+    == [:started(:size), :pruned, :wrote(Written { line: "1970-01-01 00:00:00 INFO  e\n" })]
+
+  _ = logger.close(second(0))
+  expect files_in(out) == [
+    ("app.log.1", "1970-01-01 00:00:00 INFO  c\n1970-01-01 00:00:00 INFO  d\n"),
+    ("app.log", "1970-01-01 00:00:00 INFO  e\n"),
+  ]
+}
+
+test "a count waits for the next message, even if that comes on another day" {
+  out = grants.writable("out")
+  var logger = Logger.open(out, folder_name, roomy)
+  for at in -3..0 { _ = logger.write(second(at), "WARN", "a") }
+  _ = logger.write(second(0), "INFO", "a")
+  _ = logger.close(second(0))
+  expect files_in(out) == [
+    ("app.log.1", "1969-12-31 23:59:57 WARN  a\n"),
+    (
+      "app.log",
+      "1970-01-01 00:00:00 WARN  last message repeated 2 times\n1970-01-01 00:00:00 INFO  a\n",
+    ),
+  ]
+}
+
+test "closing writes the count" {
+  var logger = Logger.open(grants.writable("out"), folder_name, roomy)
+  _ = logger.write(second(0), "INFO", "a")
+  expect logger.write(second(1), "INFO", "a").is_empty()
+  line = "1970-01-01 00:00:02 INFO  last message repeated 1 time\n"
+  expect logger.close(second(2)) == [:wrote(Written { line, repeats: 1 })]
+}
+
+test "each restart moves the earlier files aside" {
+  out = grants.writable("out")
+  for run in 0..12 {
+    var logger = Logger.open(out, folder_name, roomy)
+    expect logger.write(second(run), "INFO", "a")[0]
+      == :started(if run == 0 { :first_line } else { :restart })
+    _ = logger.close(second(run))
+  }
+
+  expect files_in(out).map(file => copy file.1)
+    == List.filled_by(12, run => "1970-01-01 00:00:{run.zero_pad(2)} INFO  a\n")
+}
+
+test "a folder that can't be used is a failure" {
+  out = grants.writable("out")
+  expect Logger.open(out, "missing/old", roomy) fails glue.LibraryError { .. }
+  expect stored_files(out) fails glue.LibraryError { .. }
+}
