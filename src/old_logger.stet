@@ -2,6 +2,8 @@
 import glue
 import grants
 import ./changes { Change, StoredFile }
+import ./history { History, Step }
+import ./script { Event }
 
 pub data Settings { max_bytes: Int, backups: Int }
 
@@ -33,4 +35,23 @@ pub fn stored_files(out: grants.Writable) -> List<StoredFile> {
   files.sort_by(file => (file.name.size, file.name[..]))
   files.reverse()
   files
+}
+
+// Plays the script into the logger's folder. A restart frees the logger and makes a new one.
+pub fn replay(out: grants.Writable, settings: Settings, events: [Event]) -> History {
+  var history = History.new(), logger = Logger.open(out, folder_name, settings)
+  for event in events {
+    step = Step.line(event.line_number)
+    match event.action {
+      :log(message) =>
+        history.record(step, logger.write(event.at, message.level.label, message.text))
+      :restart => {
+        history.record(step, logger.close(event.at))
+        logger = Logger.open(out, folder_name, settings)
+      }
+    }
+  }
+
+  if events.last() is some(last) { history.record(:end, logger.close(last.at)) }
+  history
 }

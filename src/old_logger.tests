@@ -1,5 +1,7 @@
 // These tests call the real C code, which writes to a temporary folder.
+import ./audit
 import ./changes { Written }
+import ./samples
 
 const roomy = Settings { max_bytes: 1000, backups: 20 }
 
@@ -63,4 +65,18 @@ test "a folder that can't be used is a failure" {
   out = grants.writable("out")
   expect Logger.open(out, "missing/old", roomy) fails glue.LibraryError { .. }
   expect stored_files(out) fails glue.LibraryError { .. }
+}
+
+type Backups = Int where 0 <= it <= 4
+
+test "any script passes the audit, and leaves as many backups as are allowed" (
+  moves: List<samples.Move>,
+  max_bytes: samples.FileLimit,
+  backups: Backups,
+) {
+  out = grants.writable("out")
+  events = samples.events(moves)
+  history = replay(out, Settings { max_bytes, backups }, events)
+  audited = audit.check(history, audit.accepted_messages(events), stored_files(out))
+  expect audited.names.size == min(history.files.size, backups + 1)
 }

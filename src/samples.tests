@@ -1,0 +1,36 @@
+// Builds scripts for generated tests. There are few messages, so that they often repeat.
+import time
+import ./script { Event }
+
+pub table Tick | seconds: Int {
+  no_time      | 0
+  one_second   | 1
+  next_day     | 86_400
+  next_week    | 604_800
+  previous_day | -86_400
+}
+
+pub table Happening | words: Str {
+  short             | "INFO a"
+  short_again       | "INFO a"
+  other_level       | "WARN a"
+  long              | "INFO a message that is longer than the smaller limits on a file"
+  restart           | "restart"
+}
+
+pub data Move { tick: Tick, happening: Happening }
+
+// A short line has 28 bytes, so these range from less than one line to several.
+pub type FileLimit = Int where 1 <= it <= 150
+
+pub fn source(moves: [Move]) -> Text {
+  var source = "", now = time.parse("2027-01-06T23:59:57Z") else panic("this time is valid")
+  for move in moves {
+    now += Duration.from_seconds(move.tick.seconds)
+    source.add("{time.format(now)[..19].replace("T", " ")} {move.happening.words}\n")
+  }
+
+  source
+}
+
+pub fn events(moves: [Move]) -> List<Event> { script.parse(source(moves)) }
