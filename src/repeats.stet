@@ -1,0 +1,66 @@
+// The new policy's repeat summaries. A run of equal messages is written as the first of them and a
+// count of the rest. A run ends with its day, so each day's files account for that day's messages.
+import time
+import ./changes { RepeatCount }
+import ./script { Message }
+
+// Something to write: the message itself, or a summary of its repeats with the time of the last.
+pub data Record { at: Moment, message: Message, repeats: RepeatCount? = none }
+
+pub data Run { message: Message, last_at: Moment, repeats: Size }
+
+pub type Repeats { pub readonly run: Run? = none }
+
+spec fn messages_in(records: [Record]) -> Int { records.sum(record => record.repeats else 1) }
+
+spec fn Repeats.pending(self) -> Int {
+  if @run is some(run) { run.repeats } else { 0 }
+}
+
+pub fn Repeats.new() -> Repeats {
+  claim result.pending() == 0
+
+  Repeats {}
+}
+
+// Ends the run, and returns its summary if it needs one.
+pub fn Repeats.finish(edit self) -> List<Record> {
+  claim messages_in(result) == old @pending() and @run is none
+  claim every record in result {
+    old @run is some(run) and record.message == run.message and record.repeats == run.repeats
+  }
+
+  run = @run.take() else return []
+  if run.repeats == 0 { return [] }
+  [Record { at: run.last_at, message: run.message, repeats: run.repeats }]
+}
+
+// Returns what has to be written now.
+pub fn Repeats.accept(edit self, at: Moment, message: Message) -> List<Record> {
+  // Each message is written or counted, exactly once.
+  claim messages_in(result) + @pending() == old @pending() + 1
+
+  // It's held back just when it repeats the one before on the same day, and else written in full.
+  claim result.is_empty()
+    == (old @run is some(run)
+      and run.message == message
+      and time.date(run.last_at) == time.date(at))
+  claim result.is_empty() or result.last() == Record { at, message }
+  claim @run is some(run) and run.message == message and run.last_at == at
+
+  // A summary names the message that it counts.
+  claim every record in result {
+    record.repeats is none or (old @run is some(run) and record.message == run.message)
+  }
+
+  if edit @run is some(run) and run.message == message and time.date(run.last_at) == time.date(at) {
+    run.repeats += 1
+    run.last_at = at
+    return []
+  }
+
+  var records = @finish()
+  records.push(Record { at, message })
+  @run = Run { message, last_at: at, repeats: 0 }
+  records
+}
