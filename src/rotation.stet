@@ -1,0 +1,128 @@
+// The new policy's rotation and pruning. It decides, and new_logger changes the disk to match.
+//
+// Files are numbered in the order that they were started, and never renamed. "Oldest" goes by that
+// number and not by the day, since the clock can be set back.
+import time
+import ./changes { Cause }
+
+pub data Policy {
+  max_bytes: Int,    // the limit on one file
+  keep_bytes: Size,  // the limit on all the closed files together
+  keep_days: Size?,  // how many days before the open file's a closed file may be from
+}
+
+pub data LogFile { number: Int, day: time.Date, size: Size }
+
+pub type Rotation {
+  pub readonly closed: List<LogFile> = [],
+  pub readonly open: LogFile? = none,
+  closed_bytes: Int = 0,
+}
+  // The closed files are in order, oldest first, and the open file is newer than all of them.
+  claim every j in 0..@closed.size {
+    every i in 0..j { @closed[i].number < @closed[j].number }
+  }
+  claim every file in @closed { @open is some(open) and file.number < open.number }
+  claim @closed_bytes == @closed.sum(file => file.size)
+
+// Every file, oldest first.
+pub spec fn Rotation.files(self) -> [LogFile] {
+  if @open is some(open) { @closed + [open] } else { @closed }
+}
+
+// Carries on with the files that are in the folder, given oldest first. Returns none if they're out
+// of order, or two have the same number.
+pub fn Rotation.resume(found: [LogFile]) -> Rotation? {
+  claim if result is some(rotation) { rotation.files() == found }
+  claim (result is not none) == every i in 1..found.size { found[i - 1].number < found[i].number }
+
+  var rotation = Rotation {}
+  for at, file in found {
+    invariant rotation.files() == found[..at]
+    invariant every i in 1..at { found[i - 1].number < found[i].number }
+
+    if rotation.open is some(open) and open.number >= file.number { return none }
+    rotation.start(file)
+  }
+
+  rotation
+}
+
+fn Rotation.start(edit self, file: LogFile) {
+  proved require if @open is some(open) { open.number < file.number }
+  claim @closed == old @files() and @open == file
+
+  if @open is some(open) {
+    @closed.push(open)
+    @closed_bytes += open.size
+  }
+
+  @open = file
+}
+
+// Says why a line needs a new file, or returns none if it goes in the open one.
+fn cause_to_rotate(open: LogFile?, policy: Policy, day: time.Date, line_size: Size) -> Cause? {
+  file = open else return :first_line
+  if file.day != day { return :day }
+  if file.size + line_size > policy.max_bytes { return :size }
+  none
+}
+
+// Makes room for a line, which the caller must then add to the open file. If that has to be a new
+// file, it returns the reason.
+pub fn Rotation.place_line(edit self, policy: Policy, day: time.Date, line_size: Size) -> Cause? {
+  // The whole line goes in one file, of its own day, and no other file changes.
+  claim @open is some(open) and open.day == day
+  claim if result is none {
+    @closed == old @closed
+      and old @open is some(was)
+      and @open == LogFile { ..was, size: was.size + line_size }
+  } else {
+    @closed == old @files() and @open is some(open) and open.size == line_size
+  }
+
+  // A file passes the limit only if it has just one line, and it isn't closed while a line fits.
+  claim @open is some(open) and (open.size <= policy.max_bytes or open.size == line_size)
+  claim (result is none)
+    == (old @open is some(was) and was.day == day and was.size + line_size <= policy.max_bytes)
+
+  // A new file never has the number of one that's there.
+  claim if result is not none {
+    every file in old @files() { @open is some(open) and file.number < open.number }
+  }
+
+  cause = cause_to_rotate(@open, policy, day, line_size)
+  if cause is not none {
+    @start(LogFile { number: (@open?.number else 0) + 1, day, size: line_size })
+  } else if edit @open is some(open) {
+    open.size += line_size
+  }
+
+  cause
+}
+
+// Forgets and returns the next file to remove, or returns none if the rest should be kept.
+pub fn Rotation.prune_one(edit self, policy: Policy) -> LogFile? {
+  // It takes the oldest closed file, and leaves all the others.
+  claim @open == old @open
+  claim if result is some(pruned) {
+    old @closed == [pruned] + @closed and every file in @files() { pruned.number < file.number }
+  } else {
+    @closed == old @closed
+  }
+
+  // A file is pruned just when the closed files take too much room, or the oldest is too old.
+  claim (result is not none)
+    == old (@closed.sum(file => file.size) > policy.keep_bytes
+      or (@closed.first() is some(oldest)
+        and @open is some(open)
+        and policy.keep_days is some(days)
+        and open.day.day_number() - oldest.day.day_number() > days))
+
+  oldest = try @closed.first()
+  open = try @open
+  is_too_old = policy.keep_days is some(days) and time.days_between(oldest.day, open.day) > days
+  if @closed_bytes <= policy.keep_bytes and not is_too_old { return none }
+  @closed_bytes -= oldest.size
+  @closed.remove(0)
+}
