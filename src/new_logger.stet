@@ -1,0 +1,123 @@
+// Writes a folder by the new policy, with the old logger's line formatting.
+import io
+import time
+import ./changes { Change, StoredFile, Written }
+import ./history { History, Step }
+import ./line_format { Line, LineFormat }
+import ./repeats { Record, Repeats }
+import ./rotation { LogFile, Policy, Rotation }
+import ./script { Event }
+
+pub const folder_name = "new"
+
+// One run of the logger. `file` is the rotation's open file.
+type Logger { policy: Policy, repeats: Repeats, rotation: Rotation, file: io.File? }
+
+// The name holds all that a restart needs to know, apart from the size.
+fn file_name(file: LogFile) -> Text { "app-{file.number.zero_pad(6)}-{file.day}.log" }
+
+// Returns none for a name that the logger wouldn't have made.
+fn parse_file_name(name: Str, size: Size) -> LogFile? {
+  stem = try (try name.strip_prefix("app-")).strip_suffix(".log")
+  (number, day) = stem.cut('-')
+  file = LogFile { number: try number.to_int(), day: try time.Date.parse(try day), size }
+  if file_name(file) == name { file } else { none }
+}
+
+// A summary has its own label, so no message can pass for one. It quotes the message, so that it
+// still means something when the file before it has been pruned.
+fn format(record: Record) -> Line {
+  message = record.message
+  count = record.repeats else return LineFormat.format(record.at, message.level.label, message.text)
+  LineFormat.format(record.at, "REPEAT", "{count} more: {message.level.label} {message.text}")
+}
+
+// Starts from nothing but what's in the folder, and carries on with the newest file.
+fn Logger.open(folder: io.Folder, policy: Policy) -> Logger {
+  var found = folder.list().filter_map(entry => parse_file_name(entry.name, entry.stat.size))
+  found.sort_by(file => file.number)
+  rotation = Rotation.resume(found) else fail folder.error("", :changed)
+  var logger = Logger { policy, repeats: Repeats.new(), rotation, file: none }
+  if found.last() is some(newest) {
+    logger.file = folder.open_to_write(file_name(newest), create: false, durable: false)
+  }
+
+  logger
+}
+
+fn Logger.write(edit self, folder: io.Folder, records: [Record]) -> List<Change> {
+  var changes = List<Change>()
+  for record in records {
+    line = format(record)
+    if @rotation.place_line(@policy, time.date(record.at), line.size) is some(cause) {
+      open = @rotation.open else panic("place_line leaves a file open")
+      @close_file()
+      @file = folder.create_new(file_name(open), replacing: none)
+      changes.push(:started(cause))
+    }
+
+    some(file) = @file else panic("the rotation's open file is open")
+    file.add(line)
+    changes.push(:wrote(Written { line, repeats: record.repeats }))
+
+    while @rotation.prune_one(@policy) is some(oldest) {
+      folder.remove(file_name(oldest), durable: false)
+      changes.push(:pruned)
+    }
+  }
+
+  changes
+}
+
+fn Logger.close_file(edit self) {
+  if @file.take() is some(file) { file.close() }
+}
+
+fn Logger.close(edit self, folder: io.Folder) -> List<Change> {
+  summary = @repeats.finish()
+  changes = @write(folder, summary)
+  @close_file()
+  changes
+}
+
+// Plays the script into the folder. A restart drops the logger and makes a new one.
+pub fn replay(folder: io.Folder, policy: Policy, events: [Event]) -> History {
+  // It only makes files whose names are free, adds to their ends and removes what's pruned. So it
+  // can't replace, rename or shorten a file.
+  claim never uses files except [
+    io.Folder.list,
+    io.Folder.open_to_write,
+    io.Folder.create_new,
+    io.File.add,
+    io.File.close,
+    io.Folder.remove,
+  ]
+  claim before io.Folder.remove(_, name, _) {
+    last Rotation.prune_one returned some(oldest) and name == file_name(oldest)
+  }
+
+  var history = History.new(), logger = Logger.open(folder, policy)
+  for event in events {
+    step = Step.line(event.line_number)
+    match event.action {
+      :log(message) => {
+        records = logger.repeats.accept(event.at, message)
+        history.record(step, logger.write(folder, records))
+      }
+      :restart => {
+        history.record(step, logger.close(folder))
+        logger = Logger.open(folder, policy)
+      }
+    }
+  }
+
+  history.record(:end, logger.close(folder))
+  history
+}
+
+// Returns the folder's files, oldest first. A number that outgrows its padding has a longer name.
+pub fn stored_files(folder: io.Folder) -> List<StoredFile> {
+  var names = folder.list_names()
+  names.sort_by(name => (name.size, name[..]))
+  names.map(name => StoredFile { name, contents: folder.read(name) })
+}
