@@ -1,27 +1,126 @@
-// rehearse SCRIPT
+// rehearse SCRIPT --out DIR
+//
+// Plays a script through the old logger and the new policy, in DIR/old and DIR/new, and compares
+// what they leave.
 import cli
+import glue
+import grants
 import io
 import system
-import ./script
+import ./audit
+import ./history { Violation }
+import ./new_logger
+import ./old_logger { Settings }
+import ./report { Side }
+import ./rotation { Policy }
+import ./script { Event }
 
-// Checks a script of log messages and restarts.
-data Options { script: cli.File }
+type FileLimit = Size where it >= 1, "must be at least 1"
 
-Options is cli.Cli { script as "SCRIPT" }
-
-fn report_error(exit_code: u8, message: Str) -> u8 {
-  io.report(exit_code, "rehearse: {system.unquoted_line(message)}")
+// Plays a script of log messages and restarts through the old logger and the new policy, and
+// reports which lines survive.
+data Options {
+  script: cli.File,
+  out: cli.File,  // where to make the folders old and new
+  old_max_bytes: FileLimit = 1_000_000,  // the old logger closes a file once it has this many bytes
+  old_backups: Size = 5,  // how many closed files the old logger keeps
+  new_max_bytes: FileLimit?,  // the new policy's limit on a file (default: the old one)
+  new_keep_bytes: Size?,  // its limit on all closed files (default: old max bytes x old backups)
+  new_keep_days: Size?,  // its limit on a closed file's age (default: none)
 }
 
-fn main() -> u8 {
-  options = cli.read<Options>("rehearse") catch e { return cli.report(e) }
-  events = script.parse(io.read(options.script.path())) catch e {
-    return report_error(2, match e {
+Options is cli.Cli { script as "SCRIPT", out as "--out DIR" }
+
+// A rehearsal that's refused has written no logs. One that fails may have left some.
+type Failure = refused(Text) | failed(Text)
+
+fn Options.old_room(self) -> Size? { Size.of(try @old_max_bytes.checked_mul(@old_backups)) }
+
+fn Options.new_policy(self) -> Policy {
+  keep_bytes = @new_keep_bytes
+    else @old_room()
+    else fail Failure.refused(
+      "the old limits are too large to be a default, so give --new-keep-bytes"
+    )
+
+  Policy { max_bytes: @new_max_bytes else @old_max_bytes, keep_bytes, keep_days: @new_keep_days }
+}
+
+fn read_script(path: Path) -> List<Event> {
+  script.parse(io.read(path)) catch e {
+    fail Failure.refused(match e {
       io.Error(error) => "{error}"
       script.InvalidLine(invalid) => "script line {invalid.line_number}: {invalid.problem.message}"
     })
   }
+}
 
-  Console.print(events.size.with_noun("event", "events"))
+// Makes the two folders, which have to be new, because the loggers would prune what's in them. The
+// lock makes sure that only one of two runs at the same time gets them.
+fn make_twin_folders(out: Path) {
+  io.make_folders(out)
+  _lock = io.lock("{out}/")
+  names = [old_logger.folder_name, new_logger.folder_name]
+  for name in names {
+    if io.stat_no_follow("{out}/{name}") is not none { fail io.error("{out}/{name}", :exists) }
+  }
+
+  for name in names { io.make_folders("{out}/{name}") }
+}
+
+fn rehearse_old(
+  out: grants.Writable,
+  settings: Settings,
+  events: [Event],
+  accepted: [audit.Accepted],
+) -> Side {
+  history = old_logger.replay(out, settings, events)
+  audited = audit.check(history, accepted, old_logger.stored_files(out))
+  Side.new(old_logger.folder_name, audited, :count_only)
+}
+
+fn rehearse_new(out: Path, policy: Policy, events: [Event], accepted: [audit.Accepted]) -> Side {
+  folder = io.Folder.open_to_edit("{out}/{new_logger.folder_name}")
+  history = new_logger.replay(folder, policy, events)
+  audited = audit.check(history, accepted, new_logger.stored_files(folder))
+  Side.new(new_logger.folder_name, audited, :count_and_message)
+}
+
+fn run(options: Options) {
+  settings = Settings { max_bytes: options.old_max_bytes, backups: options.old_backups }
+  policy = options.new_policy()
+  events = read_script(options.script.path())
+  make_twin_folders(options.out.path()) catch e { fail Failure.refused("{e}") }
+
+  accepted = audit.accepted_messages(events)
+  before = rehearse_old(grants.writable(options.out.path()), settings, events, accepted) catch e {
+    fail Failure.failed(match e {
+      glue.LibraryError(error) => "the old logger failed: {error.message}"
+      Violation(violation) => "the old logger {violation.message}"
+    })
+  }
+
+  after = rehearse_new(options.out.path(), policy, events, accepted) catch e {
+    fail Failure.failed(match e {
+      io.Error(error) => "the new logger failed: {error}"
+      Violation(violation) => "the new logger {violation.message}"
+    })
+  }
+
+  restart_count = events.count(event => event.action is :restart)
+  io.with_stdout(add => add(report.text(before, after, accepted, restart_count))) catch e {
+    fail Failure.failed("the report is incomplete: {e}")
+  }
+}
+
+fn main() -> u8 {
+  options = cli.read<Options>("rehearse") catch e { return cli.report(e) }
+  run(options) catch failure {
+    return match failure {
+      :refused(message) => io.report(2, "rehearse: {system.unquoted_line(message)}")
+      :failed(message) => io.report(1, "rehearse: {system.unquoted_line(message)}")
+    }
+  }
+
   0
 }
