@@ -15,7 +15,7 @@ import ./report { Side }
 import ./rotation { Policy }
 import ./script { Event }
 
-type FileLimit = Size where it >= 1, "must be at least 1"
+type FileLimit = Int where it >= 1
 
 // Plays a script of log messages and restarts through the old logger and the new policy, and
 // reports which lines survive.

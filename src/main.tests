@@ -1,5 +1,9 @@
 // These tests run the real main on a simulated machine, with the real C code.
-import server/scenarios { CommandResult, read_file, run_command, start_command, write_file }
+import server/scenarios { CommandResult, read_file, run_command, start_command }
+import ./samples
+
+const night: [u8] = embed "../examples/night.txt"
+const night_report: [u8] = embed "../examples/night.report"
 
 const three_lines = """
   2027-01-06 09:00:00 INFO a
@@ -21,6 +25,22 @@ fn expect_in_report(source: Str, options: Str, expected: Str) {
     expect outcome.exit_code == 0 and outcome.stderr == ""
     expect outcome.stdout.contains(expected)
   })
+}
+
+test "the example in README.md" with scenarios {
+  with_script(night.utf8_lossy(), () => {
+    expect run_command("script --out out --old-max-bytes 120 --old-backups 2")
+      == CommandResult { stdout: night_report.utf8_lossy() }
+  })
+}
+
+test "a count that's written as the script ends can push a file out" with scenarios {
+  source = "2027-01-06 09:00:00 INFO a\n2027-01-06 09:00:01 INFO a"
+  expect_in_report(
+    source,
+    "--old-max-bytes 1 --old-backups 0",
+    "pruned at the script's end (size limit)\n",
+  )
 }
 
 test "folders with the same lines don't differ" with scenarios {
@@ -109,4 +129,66 @@ test "of several runs at the same time, just one gets the folders" with scenario
     expect read_file("out/new/app-000001-2027-01-06.log")
       == "{three_lines.replace("INFO", "INFO ")}\n"
   }))
+}
+
+// Counts the messages that a reader could recover from these lines, given nothing else.
+fn readable_count(log: Str) -> Int {
+  var count = 0
+  for line in log.lines() {
+    words = line.words().list()
+    count += match words[2..] {
+      ["REPEAT", repeats, ..] => repeats.to_int() else panic("a summary has a count")
+      [_, "last", "message", "repeated", repeats, _] => {
+        if count == 0 { 0 } else { repeats.to_int() else panic("a summary has a count") }
+      }
+      else => 1
+    }
+  }
+
+  count
+}
+
+// The script lines that the report lists under this heading.
+fn listed_under(heading: Str, report_text: Str) -> List<Int> {
+  (_, some(section)) = report_text.cut_text(heading) else panic("every report has both headings")
+  var numbers = List<Int>()
+  for line in section.lines()[1..] {
+    rest = line.strip_prefix("  line ") else break
+    numbers.push(rest.cut(':').0.to_int() else panic("a lost line has its number"))
+  }
+
+  numbers
+}
+
+type Backups = Int where 0 <= it <= 3
+
+test "the report lists just the messages that can be read in one folder and not the other" (
+  moves: List<samples.Move>,
+  max_bytes: samples.FileLimit,
+  backups: Backups,
+) with scenarios {
+  with_script(samples.source(moves), () => {
+    outcome = run_command("script --out out --old-max-bytes {max_bytes} --old-backups {backups}")
+    expect outcome.exit_code == 0
+
+    old_files = old_logger.stored_files(grants.writable("out"))
+    old_log = old_files.map(file => file.contents.utf8_lossy()).join("")
+    new_names = outcome.stdout.words().filter(word => word.starts_with("new/")).sorted()
+    new_log = Set.of(new_names)
+      .keys()
+      .map(name => read_file("out/{name}") else panic("the report names real files"))
+      .join("")
+
+    var numbers = List<Int>()
+    for index, move in moves {
+      if move.happening != :restart { numbers.push(index + 1) }
+    }
+
+    old_kept = numbers.last_items(readable_count(old_log))
+    new_kept = numbers.last_items(readable_count(new_log))
+    expect listed_under("Lost only by the old", outcome.stdout)
+      == new_kept.filter(number => not old_kept.has(number))
+    expect listed_under("Lost only by the new", outcome.stdout)
+      == old_kept.filter(number => not new_kept.has(number))
+  })
 }

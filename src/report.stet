@@ -1,7 +1,10 @@
 // Words the outcome of a rehearsal.
 import printf
+import unicode
 import ./audit { Accepted, Audited }
+import ./changes { Cause }
 import ./compare { Losses, Place, Summaries }
+import ./history { Pruning }
 
 // One logger's part in the rehearsal.
 pub type Side { folder: Text, audited: Audited, losses: Losses }
@@ -67,13 +70,73 @@ fn Side.totals(self) -> Text {
     + "{total - @losses.total} kept, {@losses.total} lost\n"
 }
 
+table cause_words(cause: Cause) -> Str {
+  :first_line => "first line"
+  :size       => "size limit"
+  :day        => "day change"
+  :restart    => "restart"
+}
+
+fn pruning_words(pruning: Pruning) -> Text {
+  when = match pruning.step {
+    :line(number) => "script line {number}"
+    :end => "the script's end"
+  }
+
+  "pruned at {when} ({cause_words(pruning.cause)})"
+}
+
+fn Side.file_table(self, accepted: [Accepted]) -> Text {
+  history = @audited.history
+  if history.files.is_empty() { return "" }
+
+  var rows: List<List<Text>> = [["file", "started by", "lines", "bytes", "script", "now"]]
+  for index, file in history.files {
+    first = file.entries.first() else panic("a file is only started for a line")
+    last = file.entries[file.entries.size - 1]
+    rows.push([
+      "{index + 1}",
+      cause_words(file.cause),
+      "{file.entries.size}",
+      "{file.entries.sum(entry => entry.written.line.size)}",
+      script_lines(accepted, first.first_message, last.end_message),
+      @path_of(index) else pruning_words(history.prunings[index]),
+    ])
+  }
+
+  table_text = unicode.format_table(rows, [:right, :left, :right, :right])
+  table_text.lines().map(row => "  {row}\n").join("")
+}
+
+fn lost_by_both(before: Side, after: Side, accepted: [Accepted]) -> Text {
+  count = min(before.losses.total, after.losses.total)
+  if count == 0 { return "Lost by both: none\n" }
+  "Lost by both: {messages(count)}, from script {script_lines(accepted, 0, count)}\n"
+}
+
+// Lists the messages that this side lost and the other kept.
+fn Side.lost_alone(self, title: Str, other: Side, accepted: [Accepted]) -> Text {
+  if @losses.total <= other.losses.total { return "Lost only by {title}: none\n" }
+
+  var listing = "Lost only by {title}: {messages(@losses.total - other.losses.total)}\n"
+  for index in other.losses.total..@losses.total {
+    note = if index >= @losses.pruned { "  (its count is kept, but not its text)" } else { "" }
+    listing.add("  line {accepted[index].line_number}: {shown(accepted[index].line)}{note}\n")
+  }
+
+  listing
+}
+
 pub fn text(before: Side, after: Side, accepted: [Accepted], restart_count: Int) -> Text {
   restarts = restart_count.with_noun("restart", "restarts")
   sections = [
     "Rehearsed {messages(accepted.size)} and {restarts}.\n",
     difference(before, after, accepted),
-    before.totals(),
-    after.totals(),
+    before.totals() + before.file_table(accepted),
+    after.totals() + after.file_table(accepted),
+    lost_by_both(before, after, accepted)
+      + before.lost_alone("the old logger", after, accepted)
+      + after.lost_alone("the new policy", before, accepted),
   ]
   sections.join("\n")
 }
