@@ -66,8 +66,9 @@ fn Side.totals(self) -> Text {
   }
 
   total = in_full + repeats
-  "{@folder}: {in_full} written in full + {repeats} counted as repeats = {messages(total)}; "
-    + "{total - @losses.total} kept, {@losses.total} lost\n"
+  kept = total - @losses.total
+  "{@folder}: {in_full.with_commas()} written in full + {repeats.with_commas()} counted as repeats"
+    + " = {messages(total)}; {kept.with_commas()} kept, {@losses.total.with_commas()} lost\n"
 }
 
 table cause_words(cause: Cause) -> Str {

@@ -1,8 +1,54 @@
 #!/bin/sh
-# Tests the built program, $PROGRAM. It runs in an empty folder.
+# Tests the built program, $PROGRAM, on a real disk. It runs in an empty folder.
 set -eu
 
-echo '2027-01-06 09:00:00 INFO  hello' > script
-"$PROGRAM" script --out out > report
-cmp script out/old/app.log
-cmp script out/new/app-000001-2027-01-06.log
+# Runs a command, saves what it prints in the files report and err, and checks its exit code.
+expect_exit() {
+  expected_code=$1
+  shift
+  code=0
+  "$@" > report 2> err || code=$?
+  if [ "$code" != "$expected_code" ]; then
+    echo "$*: expected exit code $expected_code, but got $code: $(cat err)"
+    exit 1
+  fi
+}
+
+cat > script <<'END'
+2027-01-06 23:59:50 INFO a
+2027-01-06 23:59:51 WARN b
+2027-01-06 23:59:52 WARN b
+2027-01-06 23:59:53 restart
+2027-01-06 23:59:54 INFO c
+2027-01-07 00:00:00 INFO d
+END
+
+cat > expected <<'END'
+out/new/app-000002-2027-01-06.log:2027-01-06 23:59:52 REPEAT 1 more: WARN b
+out/new/app-000002-2027-01-06.log:2027-01-06 23:59:54 INFO  c
+out/new/app-000003-2027-01-07.log:2027-01-07 00:00:00 INFO  d
+out/old/app.log:2027-01-07 00:00:00 INFO  d
+out/old/app.log.1:2027-01-06 23:59:54 INFO  c
+END
+
+# The clock is made up, so the machine's time zone makes no difference.
+expect_exit 0 env TZ=Asia/Tokyo "$PROGRAM" script --out out --old-max-bytes 80 --old-backups 1
+grep '' out/new/* out/old/* | diff expected -
+grep -qx 'Lost only by the old logger: 1 message' report
+
+# A second rehearsal in the same place is refused, and changes nothing.
+expect_exit 2 "$PROGRAM" script --out out --old-backups 0
+grep -q 'already exists' err
+grep '' out/new/* out/old/* | diff expected -
+
+# A link can't lead a logger to another folder.
+mkdir linked elsewhere
+ln -s ../elsewhere linked/old
+expect_exit 2 "$PROGRAM" script --out linked
+test -z "$(ls elsewhere)"
+
+# A report that can't be written is a failure.
+if [ -w /dev/full ]; then
+  expect_exit 1 sh -c '"$PROGRAM" script --out full > /dev/full'
+  grep -q 'the report is incomplete' err
+fi
