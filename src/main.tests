@@ -1,5 +1,6 @@
 // These tests run the real main on a simulated machine, with the real C code.
-import server/scenarios { CommandResult, read_file, run_command, start_command }
+import server/scenarios { CommandResult, main_host, read_file, run_command, start_command }
+import ./old_logger { OldLogger }
 import ./samples
 
 const night: [u8] = embed "../examples/night.txt"
@@ -129,6 +130,26 @@ test "of several runs at the same time, just one gets the folders" with scenario
     expect read_file("out/new/app-000001-2027-01-06.log")
       == "{three_lines.replace("INFO", "INFO ")}\n"
   }))
+}
+
+fn failure(message: Str) -> CommandResult {
+  CommandResult { exit_code: 1, stderr: "rehearse: {message}\n" }
+}
+
+test "there's no report if the disk fills up" with scenarios {
+  with_script(three_lines, () => {
+    main_host().edit_disk(disk => disk.free_bytes = 30)
+    expect run_command("script --out out")
+      == failure("the new logger failed: \"out/new/app-000001-2027-01-06.log\": the disk is full")
+  })
+}
+
+test "there's no report if the old logger fails its audit" with scenarios {
+  with_script(three_lines, () => {
+    OldLogger.read_folder.answer_next([])
+    expect run_command("script --out out")
+      == failure("the old logger left files that aren't the newest ones it wrote")
+  })
 }
 
 // Counts the messages that a reader could recover from these lines, given nothing else.
