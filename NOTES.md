@@ -16,3 +16,19 @@
 5. Both loggers get the same messages at the same times, and format a message in the same way.
 6. The report describes the files that are really in the two folders.
 7. A rehearsal never changes the files of an earlier one.
+
+## Other rules
+- A message is lost if its file was pruned, or if all that's left is an old-style count whose
+  message was pruned. A repeat whose count and text both survive is kept, though its own time isn't.
+- A repeat has the same level and text as the message before it. A restart ends a run of repeats.
+- The clock may go backward. Any change of day starts a file, and "oldest" means started first. So a
+  file that's dated in the future holds up pruning by age, until it's pruned for room.
+- A clock that jumps far ahead makes every closed file too old for `--new-keep-days`.
+- Files are started and pruned only when a line is written, so none is ever empty.
+- The two folders' files are paired in the order that they were started. Pruned files are compared
+  too, and names aren't.
+- A line is never shortened or refused for its length. Control characters are written as `#` and
+  three octal digits.
+- A script has to be UTF-8, and spaces around a message's text are dropped. One bad line refuses the
+  whole script before any log is written, though the `--out` folder itself may have been made.
+- A rehearsal that fails or is killed leaves what it had written. Nothing is synced to the disk.
