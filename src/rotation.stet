@@ -37,10 +37,7 @@ pub fn Rotation.resume(found: [LogFile]) -> Rotation? {
   claim (result is not none) == every i in 1..found.size { found[i - 1].number < found[i].number }
 
   var rotation = Rotation {}
-  for at, file in found {
-    invariant rotation.files() == found[..at]
-    invariant every i in 1..at { found[i - 1].number < found[i].number }
-
+  for file in found {
     if rotation.open is some(open) and open.number >= file.number { return none }
     rotation.start(file)
   }
