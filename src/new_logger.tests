@@ -1,7 +1,7 @@
 import system { FakeDisk }
 import ./audit
+import ./models
 import ./samples
-import ./script { Message }
 
 with Fs, Disk, FileInfo, FileControl = FakeDisk.new()
 
@@ -61,60 +61,6 @@ test "a full disk is a failure" {
   }
 }
 
-// A plain model of the policy as README.md describes it. First it finds the lines, and then it
-// deals them into files.
-fn is_repeat(first: Event, later: Event) -> Bool {
-  first.action == later.action and time.date(first.at) == time.date(later.at)
-}
-
-fn model_stamp(event: Event) -> Text { time.format(event.at)[..19].replace("T", " ") }
-
-fn model_lines(events: [Event]) -> List<Text> {
-  var lines = List<Text>(), start = 0
-  while start < events.size {
-    var end = start + 1
-    while end < events.size and is_repeat(events[start], events[end]) { end += 1 }
-    if events[start].action is :log(Message { level, text }) {
-      lines.push("{model_stamp(events[start])} {level.label.pad_end(5)} {text}\n")
-      if end - start > 1 {
-        stamp = model_stamp(events[end - 1])
-        lines.push("{stamp} REPEAT {end - start - 1} more: {level.label} {text}\n")
-      }
-    }
-
-    start = end
-  }
-
-  lines
-}
-
-fn day_of(text: Str) -> time.Date {
-  time.Date.parse(text[..10]) else panic("lines begin with a date")
-}
-
-fn model_files(policy: Policy, lines: [Text]) -> List<(Text, Text)> {
-  var files = List<(Text, Text)>(), started = 0
-  for line in lines {
-    fits = files.last() is some((_, open))
-      and day_of(open) == day_of(line)
-      and open.size + line.size <= policy.max_bytes
-    if not fits {
-      started += 1
-      files.push(("app-{started.zero_pad(6)}-{day_of(line)}.log", ""))
-    }
-
-    files[files.size - 1].1.add(line)
-    while files.size > 1 {
-      age = time.days_between(day_of(files[0].1), day_of(line))
-      closed_bytes = files[..files.size - 1].sum(file => file.1.size)
-      if closed_bytes <= policy.keep_bytes and age <= (policy.keep_days else age) { break }
-      _ = files.remove(0)
-    }
-  }
-
-  files
-}
-
 type Room = Int where 0 <= it <= 400
 type Days = Int where 0 <= it <= 8
 
@@ -130,6 +76,6 @@ test "any script leaves the files that the model does, and passes the audit" (
   history = replay(folder, policy, events)
   stored = stored_files(folder)
   expect stored.map(file => (copy file.name, file.contents.utf8_lossy()))
-    == model_files(policy, model_lines(events))
+    == models.new_folder(policy, events)
   expect audit.check(history, audit.accepted_messages(events), stored).names.size == stored.size
 }

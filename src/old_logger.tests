@@ -1,6 +1,7 @@
 // These tests call the real C code, which writes to a temporary folder.
 import ./audit
 import ./changes { Written }
+import ./models
 import ./samples
 
 const roomy = Settings { max_bytes: 1000, backups: 20 }
@@ -67,16 +68,50 @@ test "a folder that can't be used is a failure" {
   expect stored_files(out) fails glue.LibraryError { .. }
 }
 
+fn expect_as_modeled(settings: Settings, events: [Event]) {
+  out = grants.writable("out")
+  history = replay(out, settings, events)
+  expect history.files.map(file => (file.cause, file.contents()))
+    == models.old_files(settings, events)
+  expect files_in(out) == models.old_folder(settings, events)
+
+  audited = audit.check(history, audit.accepted_messages(events), stored_files(out))
+  expect audited.names.size == min(history.files.size, settings.backups + 1)
+}
+
 type Backups = Int where 0 <= it <= 4
 
-test "any script passes the audit, and leaves as many backups as are allowed" (
+test "any script leaves the files that the model does, and passes the audit" (
   moves: List<samples.Move>,
   max_bytes: samples.FileLimit,
   backups: Backups,
 ) {
-  out = grants.writable("out")
-  events = samples.events(moves)
-  history = replay(out, Settings { max_bytes, backups }, events)
-  audited = audit.check(history, audit.accepted_messages(events), stored_files(out))
-  expect audited.names.size == min(history.files.size, backups + 1)
+  expect_as_modeled(Settings { max_bytes, backups }, samples.events(moves))
+}
+
+test "a file that's exactly at the limit is closed, and one that's a byte short isn't" {
+  events = samples.events(
+    [samples.Happening.short, :other_text, :short].map(happening => samples.Move {
+      tick: :no_time,
+      happening,
+    })
+  )
+  expect_as_modeled(Settings { max_bytes: each(56, 57), backups: 1 }, events)
+}
+
+test "a count is dated by the restart that writes it, or by the script's last line" {
+  events = script.parse("""
+    2027-01-06 09:00:00 INFO a
+    2027-01-06 09:00:01 INFO a
+    2027-01-08 09:00:02 restart
+    2027-01-08 09:00:03 INFO a
+    2027-01-05 09:00:04 INFO a
+    """)
+  expect_as_modeled(roomy, events)
+  expect files_in(grants.writable("out")).map(file => copy file.1) == [
+    "2027-01-06 09:00:00 INFO  a\n",
+    "2027-01-08 09:00:02 INFO  last message repeated 1 time\n",
+    "2027-01-08 09:00:03 INFO  a\n",
+    "2027-01-05 09:00:04 INFO  last message repeated 1 time\n",
+  ]
 }

@@ -14,6 +14,8 @@ pub table Happening | words: Str {
   short             | "INFO a"
   short_again       | "INFO a"
   other_level       | "WARN a"
+  other_text        | "INFO b"
+  escaped           | "INFO a\tb"
   long              | "INFO a message that is longer than the smaller limits on a file"
   restart           | "restart"
 }

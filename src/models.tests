@@ -1,0 +1,122 @@
+// Plain models of the two loggers, as README.md describes them. Each finds the lines first, and
+// then deals them into files. They share no code with the loggers, so one slip can't change both.
+import time
+import ./changes { Cause }
+import ./old_logger { Settings }
+import ./rotation { Policy }
+import ./script { Event, Message }
+
+// A tab is the only control character in the samples.
+fn line_at(event: Event, label: Str, text: Str) -> Text {
+  stamp = time.format(event.at)[..19].replace("T", " ")
+  "{stamp} {label.pad_end(5)} {text.replace("\t", "#011")}\n"
+}
+
+fn day_of(text: Str) -> time.Date {
+  time.Date.parse(text[..10]) else panic("lines begin with a date")
+}
+
+// Returns the lines of each of the old logger's runs, from one restart to the next.
+fn old_lines(events: [Event]) -> List<List<Text>> {
+  var runs: List<List<Text>> = [[]], start = 0
+  while start < events.size {
+    var end = start + 1
+    while end < events.size and events[end].action == events[start].action { end += 1 }
+    if events[start].action is :log(Message { level, text }) {
+      edit lines = runs[runs.size - 1]
+      lines.push(line_at(events[start], level.label, text))
+      if end - start > 1 {
+        count = end - start - 1
+        summary = "last message repeated {count} {if count == 1 { "time" } else { "times" }}"
+
+        // It's written by the event that ends the repeats, or else when the script ends.
+        lines.push(line_at(events[min(end, events.size - 1)], level.label, summary))
+      }
+    } else {
+      runs.push([])
+    }
+
+    start = end
+  }
+
+  runs
+}
+
+// Returns why the old logger starts each file and what it writes there, even if it's later pruned.
+pub fn old_files(settings: Settings, events: [Event]) -> List<(Cause, Text)> {
+  var files = List<(Cause, Text)>()
+  for lines in old_lines(events) {
+    for index, line in lines {
+      cause: Cause? = match files.last() {
+        none => :first_line
+        some(_) if index == 0 => :restart
+        some((_, open)) if day_of(open) != day_of(line) => :day
+        some((_, open)) if open.size >= settings.max_bytes => :size
+        else => none
+      }
+
+      if cause is some(reason) { files.push((reason, "")) }
+      files[files.size - 1].1.add(line)
+    }
+  }
+
+  files
+}
+
+// Returns the name and contents of each file that the old logger leaves, oldest first.
+pub fn old_folder(settings: Settings, events: [Event]) -> List<(Text, Text)> {
+  files = old_files(settings, events)
+  kept = files.last_items(settings.backups + 1)
+  List.filled_by(kept.size, index => {
+    age = kept.size - 1 - index
+    name: Text = if age == 0 { "app.log" } else { "app.log.{age}" }
+    (name, copy kept[index].1)
+  })
+}
+
+fn is_repeat(first: Event, later: Event) -> Bool {
+  first.action == later.action and time.date(first.at) == time.date(later.at)
+}
+
+fn new_lines(events: [Event]) -> List<Text> {
+  var lines = List<Text>(), start = 0
+  while start < events.size {
+    var end = start + 1
+    while end < events.size and is_repeat(events[start], events[end]) { end += 1 }
+    if events[start].action is :log(Message { level, text }) {
+      lines.push(line_at(events[start], level.label, text))
+      if end - start > 1 {
+        summary = "{end - start - 1} more: {level.label} {text}"
+        lines.push(line_at(events[end - 1], "REPEAT", summary))
+      }
+    }
+
+    start = end
+  }
+
+  lines
+}
+
+// Returns the name and contents of each file that the new policy leaves, oldest first.
+pub fn new_folder(policy: Policy, events: [Event]) -> List<(Text, Text)> {
+  var files = List<(Text, Text)>(), started = 0
+  for line in new_lines(events) {
+    fits = files.last() is some((_, open))
+      and day_of(open) == day_of(line)
+      and open.size + line.size <= policy.max_bytes
+    if not fits {
+      started += 1
+      files.push(("app-{started.zero_pad(6)}-{day_of(line)}.log", ""))
+    }
+
+    files[files.size - 1].1.add(line)
+    while files.size > 1 {
+      age = time.days_between(day_of(files[0].1), day_of(line))
+      closed_bytes = files[..files.size - 1].sum(file => file.1.size)
+      if closed_bytes <= policy.keep_bytes and age <= (policy.keep_days else age) { break }
+      _ = files.remove(0)
+    }
+  }
+
+  files
+}
