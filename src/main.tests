@@ -144,6 +144,19 @@ test "there's no report if the disk fills up" with scenarios {
   })
 }
 
+test "there's no report if the old logger meets an I/O error" with scenarios {
+  with_script(three_lines, () => {
+    // Opening a logger makes its folder. So app.log is a folder here, and can't be pruned.
+    settings = Settings { max_bytes: 1, backups: 0 }
+    for folder in ["old", "old/app.log"] {
+      _ = old_logger.Logger.open(grants.writable("out"), folder, settings)
+    }
+
+    expect run_command("script --out out --old-backups 0")
+      == failure("the old logger failed: Is a directory")
+  })
+}
+
 test "there's no report if the old logger fails its audit" with scenarios {
   with_script(three_lines, () => {
     OldLogger.read_folder.answer_next([])

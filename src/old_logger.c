@@ -3,6 +3,7 @@
 // cc: -Ilegacy legacy/oldlog.c legacy/logline.c
 #include <dirent.h>
 #include <errno.h>
+#include <signal.h>
 #include <stdio.h>
 #include <stdlib.h>
 #include <string.h>
@@ -53,6 +54,9 @@ static void old_logger_free_Logger(Logger *self) {
 
 static StetOutcome old_logger_Logger_open(Text out, Text subfolder, Settings settings,
                                           StetOutcome ok(Logger *result)) {
+  // A write past `ulimit -f` then fails like any other, and doesn't kill the library's process.
+  signal(SIGXFSZ, SIG_IGN);
+
   Logger *self = calloc(1, sizeof *self);
   if (!self) return fail_with_errno();
 

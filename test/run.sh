@@ -52,3 +52,30 @@ if [ -w /dev/full ]; then
   expect_exit 1 sh -c '"$PROGRAM" script --out full > /dev/full'
   grep -q 'the report is incomplete' err
 fi
+
+# Runs the program with a limit of 1 MiB on any file, and expects the old logger to meet it. The
+# limit can't be much lower, since Stet's runtime then fails to call C at all.
+expect_too_large() {
+  expect_exit 1 sh -c 'ulimit -f 2048; exec "$PROGRAM" "$@"' sh "$@"
+  test "$(cat err)" = 'rehearse: the old logger failed: File too large'
+  test ! -s report
+}
+
+# Writes one message, whose line in a log has this many bytes.
+message_of_size() {
+  printf '2027-01-06 09:00:00 INFO  '
+  head -c "$(($1 - 27))" /dev/zero | tr '\0' x
+  echo
+}
+
+# The C logger buffers its lines. So an error may come as it writes one, as it closes a file to
+# rotate, at a restart or at the script's end.
+message_of_size 2000000 > long
+expect_too_large long --out while-writing
+
+message_of_size 1048577 > just-over
+expect_too_large just-over --out at-end
+{ cat just-over; echo '2027-01-06 09:00:01 INFO a'; } > rotates
+expect_too_large rotates --out at-rotation
+{ cat just-over; echo '2027-01-06 09:00:01 restart'; } > restarts
+expect_too_large restarts --out at-restart
