@@ -93,9 +93,11 @@ on each run, apart from the fourth.
 Nothing is proved about the C code, which runs in a sandbox that can write only below `--out`. Each
 logger says what it wrote and pruned, and there's no report unless both pass an audit:
 - Its lines and repeat counts, including the pruned ones, match the script's messages in order.
+- Each summary's own text gives the number of repeats that it stands for, and their level. The new
+  policy's also gives their text, and the time of the last.
 - Its folder holds exactly its newest files, byte for byte, and so only whole lines.
 
 ## What's only tested
-Reading the script, the line format, the text of a summary, when the old logger rotates, working out
+Reading the script, the line format, when the old logger rotates, how it dates a count, working out
 what was lost, the report's wording, and leaving an earlier rehearsal alone. Generated scripts compare
 the new folder with a plain model, and the report's lost lines with what can be read in the folders.

@@ -1,15 +1,22 @@
 // Checks a logger's history against the script and against its folder. Nothing can be proved about
 // the C logger, so both loggers are held to the rules here, on every run.
-import ./changes { StoredFile }
+import ./changes { StoredFile, Summaries }
 import ./history { Entry, History, Violation }
 import ./line_format { Line, LineFormat }
 import ./script { Event, Message }
+
+const time_size = "2027-01-06 09:00:00 ".size
+const header_size = "2027-01-06 09:00:00 ERROR ".size
 
 // A message from the script, and the line that it has when it's written in full.
 pub data Accepted { line_number: Int, message: Message, line: Line }
 
 // A history that has passed the audit. `names` are those of its kept files, oldest first.
-pub type Audited { pub readonly history: History, pub readonly names: List<Text> }
+pub type Audited {
+  pub readonly history: History,
+  pub readonly summaries: Summaries,
+  pub readonly names: List<Text>,
+}
 
 pub fn accepted_messages(events: [Event]) -> List<Accepted> {
   var accepted = List<Accepted>()
@@ -22,7 +29,23 @@ pub fn accepted_messages(events: [Event]) -> List<Accepted> {
   accepted
 }
 
-fn check_entry(entry: Entry, accepted: [Accepted]) {
+// Whether the line itself tells a reader of `count` repeats that end with `last`. The wording is
+// spelled out again here, since a slip in a logger's own would otherwise pass.
+fn is_summary(line: Line, summaries: Summaries, count: Int, last: Accepted) -> Bool {
+  label = last.message.level.label
+  match summaries {
+    :count_only => {
+      // It's dated when it's written, so only what follows the time is known.
+      noun = if count == 1 { "time" } else { "times" }
+      words = "{label.pad_end(5)} last message repeated {count} {noun}\n"
+      line.size == time_size + words.size and line.ends_with(words)
+    }
+    :count_and_message =>
+      line == "{last.line[..time_size]}REPEAT {count} more: {label} {last.line[header_size..]}"
+  }
+}
+
+fn check_entry(entry: Entry, summaries: Summaries, accepted: [Accepted]) {
   if entry.written.repeats is none {
     if entry.written.line != accepted[entry.first_message].line { fail Violation.wrong_line }
     return
@@ -31,6 +54,9 @@ fn check_entry(entry: Entry, accepted: [Accepted]) {
   repeated = accepted.get(entry.first_message - 1) else fail Violation.wrong_repeat
   counted = accepted[entry.first_message..entry.end_message]
   if counted.any(repeat => repeat.message != repeated.message) { fail Violation.wrong_repeat }
+  if not is_summary(entry.written.line, summaries, counted.size, counted[counted.size - 1]) {
+    fail Violation.wrong_summary
+  }
 }
 
 // A history holds whole lines, so this also finds a line that's split between files.
@@ -43,12 +69,17 @@ fn check_folder(history: History, stored: [StoredFile]) {
 }
 
 // `stored` is what the logger's folder holds, oldest first.
-pub fn check(take history: History, accepted: [Accepted], stored: [StoredFile]) -> Audited {
+pub fn check(
+  take history: History,
+  summaries: Summaries,
+  accepted: [Accepted],
+  stored: [StoredFile],
+) -> Audited {
   if history.message_count != accepted.size { fail Violation.wrong_count }
   for file in history.files {
-    for entry in file.entries { check_entry(entry, accepted) }
+    for entry in file.entries { check_entry(entry, summaries, accepted) }
   }
 
   check_folder(history, stored)
-  Audited { history, names: stored.map(file => copy file.name) }
+  Audited { history, summaries, names: stored.map(file => copy file.name) }
 }

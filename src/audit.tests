@@ -9,7 +9,7 @@ const source = """
 
 const first = "2027-01-06 09:00:00 INFO  a\n"
 const last = "2027-01-06 09:00:03 WARN  a\n"
-const summary = "again\n"
+const summary = "2027-01-06 09:00:02 INFO  last message repeated 1 time\n"
 
 fn wrote(line: Str, repeats: RepeatCount? = none) -> Change { :wrote(Written { line, repeats }) }
 
@@ -19,7 +19,7 @@ fn audit(changes: [Change], contents: [Str]) -> Audited {
   history.record(:end, [:started(:first_line)])
   history.record(:end, changes)
   stored = contents.map(text => StoredFile { name: "log", contents: copy text.bytes })
-  check(history, accepted_messages(script.parse(source)), stored)
+  check(history, :count_only, accepted_messages(script.parse(source)), stored)
 }
 
 fn two_files() -> List<Change> {
@@ -51,8 +51,38 @@ test "a count that hides a different message is caught" {
   expect audit([wrote(summary, 3)], [summary]) fails :wrong_repeat
 }
 
+// Audits a logger that wrote a message, and then this line for its two repeats.
+fn audit_summary(summaries: Summaries, line: Str) -> Violation? {
+  accepted = accepted_messages(script.parse("""
+    2027-01-06 09:00:00 WARN a\tb
+    2027-01-06 09:00:01 WARN a\tb
+    2027-01-06 09:00:02 WARN a\tb
+    """))
+  var history = History.new()
+  history.record(:end, [:started(:first_line), wrote(accepted[0].line), wrote("{line}\n", 2)])
+  stored = StoredFile { name: "log", contents: concat([accepted[0].line, "{line}\n"]) }
+  _ = check(history, summaries, accepted, [stored]) catch violation { return violation }
+  none
+}
+
+test audit_summary {
+  :count_only, "2027-01-06 09:00:02 WARN  last message repeated 2 times" => none
+  :count_only, "2027-01-06 09:00:02 WARN  last message repeated 3 times" => :wrong_summary
+  :count_only, "2027-01-06 09:00:02 WARN  last message repeated 12 times" => :wrong_summary
+  :count_only, "2027-01-06 09:00:02 INFO  last message repeated 2 times" => :wrong_summary
+  :count_only, "2027-01-06 09:00:02 INFO  WARN  last message repeated 2 times" => :wrong_summary
+  :count_only, "2027-01-06 09:00:02 REPEAT 2 more: WARN a#011b" => :wrong_summary
+  :count_only, "again"        => :wrong_summary
+  :count_and_message, "2027-01-06 09:00:02 REPEAT 2 more: WARN a#011b" => none
+  :count_and_message, "2027-01-06 09:00:02 REPEAT 3 more: WARN a#011b" => :wrong_summary
+  :count_and_message, "2027-01-06 09:00:02 REPEAT 2 more: INFO a#011b" => :wrong_summary
+  :count_and_message, "2027-01-06 09:00:02 REPEAT 2 more: WARN a" => :wrong_summary
+  :count_and_message, "2027-01-06 09:00:01 REPEAT 2 more: WARN a#011b" => :wrong_summary
+  :count_and_message, "again" => :wrong_summary
+}
+
 test "a line that's split between files is caught" {
-  expect audit(two_files(), [first + "aga", "in\n" + last]) fails :wrong_files
+  expect audit(two_files(), [first + summary[..9], summary[9..] + last]) fails :wrong_files
 }
 
 test "pruning the newer file, or overwriting one, is caught" {

@@ -9,6 +9,9 @@ pub type RepeatCount = Int where it >= 1
 // A line stands for one message, or is a summary of several that repeated the one before.
 pub data Written { line: Line, repeats: RepeatCount? = none }
 
+// What a logger's repeat summaries tell a reader.
+pub type Summaries = count_only | count_and_message
+
 pub type Change =
   | started(Cause)  // The open file was closed, if there was one, and a new one took its place.
   | wrote(Written)  // A line was added to the open file.

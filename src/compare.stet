@@ -1,4 +1,5 @@
 // Finds where two histories part, and which messages each has lost.
+import ./changes { Summaries }
 import ./history { History, LogFile }
 
 // Both count from 0, and `file` counts pruned files too.
@@ -42,9 +43,6 @@ pub fn first_difference(a: [LogFile], b: [LogFile]) -> Place? {
 
   none
 }
-
-// What a logger's repeat summaries tell a reader.
-pub type Summaries = count_only | count_and_message
 
 // Pruning takes the oldest files, so a logger always loses its first so many messages.
 pub data Losses {

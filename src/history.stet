@@ -29,6 +29,7 @@ pub table Violation | message: Str {
   wrong_count       | "didn't account for every message exactly once"
   wrong_line        | "wrote a line that isn't its message"
   wrong_repeat      | "counted a message that wasn't a repeat"
+  wrong_summary     | "wrote a summary that doesn't say what it counted"
   wrong_files       | "left files that aren't the newest ones it wrote"
 }
 

@@ -77,5 +77,10 @@ test "any script leaves the files that the model does, and passes the audit" (
   stored = stored_files(folder)
   expect stored.map(file => (copy file.name, file.contents.utf8_lossy()))
     == models.new_folder(policy, events)
-  expect audit.check(history, audit.accepted_messages(events), stored).names.size == stored.size
+  expect audit.check(
+    history,
+    :count_and_message,
+    audit.accepted_messages(events),
+    stored,
+  ).names.size == stored.size
 }

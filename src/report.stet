@@ -3,14 +3,14 @@ import printf
 import unicode
 import ./audit { Accepted, Audited }
 import ./changes { Cause }
-import ./compare { Losses, Place, Summaries }
+import ./compare { Losses, Place }
 import ./history { Pruning }
 
 // One logger's part in the rehearsal.
 pub type Side { folder: Text, audited: Audited, losses: Losses }
 
-pub fn Side.new(folder: Str, take audited: Audited, summaries: Summaries) -> Side {
-  losses = compare.losses(audited.history, summaries)
+pub fn Side.new(folder: Str, take audited: Audited) -> Side {
+  losses = compare.losses(audited.history, audited.summaries)
   Side { folder, audited, losses }
 }
 
