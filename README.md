@@ -95,6 +95,8 @@ logger says what it wrote and pruned, and there's no report unless both pass an 
 - Its lines and repeat counts, including the pruned ones, match the script's messages in order.
 - Each summary's own text gives the number of repeats that it stands for, and their level. The new
   policy's also gives their text, and the time of the last.
+- Each file that it pruned had to go at that time, by its limits, and the files that are left are
+  within them. No file is empty.
 - Its folder holds exactly its newest files, byte for byte, and so only whole lines.
 
 ## What's only tested

@@ -1,15 +1,21 @@
-// Checks a logger's history against the script and against its folder. Nothing can be proved about
-// the C logger, so both loggers are held to the rules here, on every run.
+// Checks a logger's history against the script, its limits and its folder. Nothing can be proved
+// about the C logger, so both loggers are held to the rules here, on every run.
+import time
 import ./changes { StoredFile, Summaries }
-import ./history { Entry, History, Violation }
+import ./history { Entry, History, LogFile, Violation }
 import ./line_format { Line, LineFormat }
+import ./retention { Extent, Limits }
 import ./script { Event, Message }
 
+const date_size = "2027-01-06".size
 const time_size = "2027-01-06 09:00:00 ".size
 const header_size = "2027-01-06 09:00:00 ERROR ".size
 
 // A message from the script, and the line that it has when it's written in full.
 pub data Accepted { line_number: Int, message: Message, line: Line }
+
+// What a logger is held to.
+pub data Terms { summaries: Summaries, limits: Limits }
 
 // A history that has passed the audit. `names` are those of its kept files, oldest first.
 pub type Audited {
@@ -59,6 +65,21 @@ fn check_entry(entry: Entry, summaries: Summaries, accepted: [Accepted]) {
   }
 }
 
+// A file is from the day that its first line gives.
+fn extent_of(file: LogFile) -> Extent {
+  first = file.entries.first() else fail Violation.empty_file
+  day = time.Date.parse(first.written.line.first_bytes(date_size)) else fail Violation.wrong_line
+  Extent { day: day.day_number(), size: file.entries.sum(entry => entry.written.line.size) }
+}
+
+fn check_pruning(history: History, limits: Limits) {
+  match retention.judge(limits, history.files.map(file => extent_of(file)), history.prunings) {
+    :within_limits => {}
+    :pruned_too_much => fail Violation.pruned_too_much
+    :kept_too_much => fail Violation.kept_too_much
+  }
+}
+
 // A history holds whole lines, so this also finds a line that's split between files.
 fn check_folder(history: History, stored: [StoredFile]) {
   kept = history.kept_files()
@@ -71,15 +92,16 @@ fn check_folder(history: History, stored: [StoredFile]) {
 // `stored` is what the logger's folder holds, oldest first.
 pub fn check(
   take history: History,
-  summaries: Summaries,
+  terms: Terms,
   accepted: [Accepted],
   stored: [StoredFile],
 ) -> Audited {
   if history.message_count != accepted.size { fail Violation.wrong_count }
   for file in history.files {
-    for entry in file.entries { check_entry(entry, summaries, accepted) }
+    for entry in file.entries { check_entry(entry, terms.summaries, accepted) }
   }
 
+  check_pruning(history, terms.limits)
   check_folder(history, stored)
-  Audited { history, summaries, names: stored.map(file => copy file.name) }
+  Audited { history, summaries: terms.summaries, names: stored.map(file => copy file.name) }
 }

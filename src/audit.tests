@@ -14,12 +14,17 @@ const summary = "2027-01-06 09:00:02 INFO  last message repeated 1 time\n"
 fn wrote(line: Str, repeats: RepeatCount? = none) -> Change { :wrote(Written { line, repeats }) }
 
 // Audits a logger that says it made these changes, and left files with these contents.
-fn audit(changes: [Change], contents: [Str]) -> Audited {
+fn audit(changes: [Change], contents: [Str], limits: Limits = :count(1)) -> Audited {
   var history = History.new()
   history.record(:end, [:started(:first_line)])
   history.record(:end, changes)
   stored = contents.map(text => StoredFile { name: "log", contents: copy text.bytes })
-  check(history, :count_only, accepted_messages(script.parse(source)), stored)
+  check(
+    history,
+    Terms { summaries: :count_only, limits },
+    accepted_messages(script.parse(source)),
+    stored,
+  )
 }
 
 fn two_files() -> List<Change> {
@@ -28,7 +33,7 @@ fn two_files() -> List<Change> {
 
 test "a logger that keeps the rules passes" {
   expect audit(two_files(), [first + summary, last]).names.size == 2
-  expect audit(two_files() + [:pruned], [last]).names.size == 1
+  expect audit(two_files() + [:pruned], [last], :count(0)).names.size == 1
 }
 
 test "a message that's dropped or counted twice is caught" {
@@ -61,7 +66,10 @@ fn audit_summary(summaries: Summaries, line: Str) -> Violation? {
   var history = History.new()
   history.record(:end, [:started(:first_line), wrote(accepted[0].line), wrote("{line}\n", 2)])
   stored = StoredFile { name: "log", contents: concat([accepted[0].line, "{line}\n"]) }
-  _ = check(history, summaries, accepted, [stored]) catch violation { return violation }
+  _ = check(history, Terms { summaries, limits: :count(0) }, accepted, [stored]) catch violation {
+    return violation
+  }
+
   none
 }
 
@@ -86,6 +94,21 @@ test "a line that's split between files is caught" {
 }
 
 test "pruning the newer file, or overwriting one, is caught" {
-  expect audit(two_files() + [:pruned], [first + summary]) fails :wrong_files
+  expect audit(two_files() + [:pruned], [first + summary], :count(0)) fails :wrong_files
   expect audit(two_files(), [last]) fails :wrong_files
+}
+
+test "a restart that removes a file which should be kept is caught, even if it calls that pruning" {
+  changes = [wrote(first), wrote(summary, 1), :started(:restart), :pruned, wrote(last)]
+  limits = each(Limits.count(1), Limits.room(first.size + summary.size, 0))
+  expect audit(changes, [last], limits) fails :pruned_too_much
+}
+
+test "a file that's kept beyond the limits is caught" {
+  limits = each(Limits.count(0), Limits.room(first.size + summary.size - 1, none))
+  expect audit(two_files(), [first + summary, last], limits) fails :kept_too_much
+}
+
+test "an empty file, which would use up a backup, is caught" {
+  expect audit(two_files() + [:started(:restart), :pruned], [last, ""]) fails :empty_file
 }

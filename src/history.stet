@@ -10,8 +10,8 @@ pub data Entry { written: Written, first_message: Size, end_message: Size }
 
 pub data LogFile { cause: Cause, entries: List<Entry> = [] }
 
-// `cause` is why the logger had just started a new file.
-pub data Pruning { step: Step, cause: Cause }
+// `open_file` is the position of the file that was open at the time.
+pub data Pruning { step: Step, open_file: Size }
 
 // Files are oldest first, and `prunings[i]` says how `files[i]` was removed.
 pub type History {
@@ -26,6 +26,9 @@ pub type History {
 pub table Violation | message: Str {
   no_open_file      | "wrote a line with no file open"
   pruned_open_file  | "pruned a file that wasn't closed"
+  pruned_too_much   | "pruned a file that it should have kept"
+  kept_too_much     | "kept a file that it should have pruned"
+  empty_file        | "started a file and wrote nothing in it"
   wrong_count       | "didn't account for every message exactly once"
   wrong_line        | "wrote a line that isn't its message"
   wrong_repeat      | "counted a message that wasn't a repeat"
@@ -60,7 +63,7 @@ fn History.add_line(edit self, written: Written) {
 
 fn History.prune(edit self, step: Step) {
   if @prunings.size + 1 >= @files.size { fail Violation.pruned_open_file }
-  @prunings.push(Pruning { step, cause: @files[@files.size - 1].cause })
+  @prunings.push(Pruning { step, open_file: @files.size - 1 })
 }
 
 pub fn History.kept_files(self) -> [LogFile] { @files[@prunings.size..] }

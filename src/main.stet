@@ -75,14 +75,15 @@ fn rehearse_old(
   accepted: [audit.Accepted],
 ) -> Side {
   history = old_logger.replay(out, settings, events)
-  audited = audit.check(history, :count_only, accepted, old_logger.stored_files(out))
+  audited = audit.check(history, old_logger.terms(settings), accepted, old_logger.stored_files(out))
   Side.new(old_logger.folder_name, audited)
 }
 
 fn rehearse_new(out: Path, policy: Policy, events: [Event], accepted: [audit.Accepted]) -> Side {
   folder = io.Folder.open_to_edit("{out}/{new_logger.folder_name}")
   history = new_logger.replay(folder, policy, events)
-  audited = audit.check(history, :count_and_message, accepted, new_logger.stored_files(folder))
+  audited =
+    audit.check(history, new_logger.terms(policy), accepted, new_logger.stored_files(folder))
   Side.new(new_logger.folder_name, audited)
 }
 

@@ -1,6 +1,7 @@
 // Writes a folder by the new policy, with the old logger's line formatting.
 import io
 import time
+import ./audit { Terms }
 import ./changes { Change, StoredFile, Written }
 import ./history { History, Step }
 import ./line_format { Line, LineFormat }
@@ -12,6 +13,10 @@ pub const folder_name = "new"
 
 // One run of the logger. `file` is the rotation's open file.
 type Logger { policy: Policy, repeats: Repeats, rotation: Rotation, file: io.File? }
+
+pub fn terms(policy: Policy) -> Terms {
+  Terms { summaries: :count_and_message, limits: :room(policy.keep_bytes, policy.keep_days) }
+}
 
 // The name holds all that a restart needs to know, apart from the size.
 fn file_name(file: LogFile) -> Text { "app-{file.number.zero_pad(6)}-{file.day}.log" }

@@ -1,5 +1,4 @@
 import system { FakeDisk }
-import ./audit
 import ./models
 import ./samples
 
@@ -77,10 +76,6 @@ test "any script leaves the files that the model does, and passes the audit" (
   stored = stored_files(folder)
   expect stored.map(file => (copy file.name, file.contents.utf8_lossy()))
     == models.new_folder(policy, events)
-  expect audit.check(
-    history,
-    :count_and_message,
-    audit.accepted_messages(events),
-    stored,
-  ).names.size == stored.size
+  expect audit.check(history, terms(policy), audit.accepted_messages(events), stored).names.size
+    == stored.size
 }

@@ -1,11 +1,12 @@
 // The old logger, in legacy/oldlog.c. old_logger.c answers the port.
 import glue
 import grants
+import ./audit { Terms }
 import ./changes { Change, StoredFile }
 import ./history { History, Step }
 import ./script { Event }
 
-pub data Settings { max_bytes: Int, backups: Int }
+pub data Settings { max_bytes: Int, backups: Size }
 
 // One run of the logger, which remembers its open file, that file's size and its count of repeats.
 pub foreign type Logger
@@ -27,6 +28,10 @@ pub port OldLogger {
 }
 
 pub const folder_name = "old"
+
+pub fn terms(settings: Settings) -> Terms {
+  Terms { summaries: :count_only, limits: :count(settings.backups) }
+}
 
 // Returns the logger's files, oldest first. An older file has a higher number, so its name is
 // longer, or else sorts later.

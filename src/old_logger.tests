@@ -1,5 +1,4 @@
 // These tests call the real C code, which writes to a temporary folder.
-import ./audit
 import ./changes { Written }
 import ./models
 import ./samples
@@ -75,7 +74,8 @@ fn expect_as_modeled(settings: Settings, events: [Event]) {
     == models.old_files(settings, events)
   expect files_in(out) == models.old_folder(settings, events)
 
-  audited = audit.check(history, :count_only, audit.accepted_messages(events), stored_files(out))
+  audited =
+    audit.check(history, terms(settings), audit.accepted_messages(events), stored_files(out))
   expect audited.names.size == min(history.files.size, settings.backups + 1)
 }
 

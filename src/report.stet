@@ -4,7 +4,7 @@ import unicode
 import ./audit { Accepted, Audited }
 import ./changes { Cause }
 import ./compare { Losses, Place }
-import ./history { Pruning }
+import ./history { History }
 
 // One logger's part in the rehearsal.
 pub type Side { folder: Text, audited: Audited, losses: Losses }
@@ -78,13 +78,14 @@ table cause_words(cause: Cause) -> Str {
   :restart    => "restart"
 }
 
-fn pruning_words(pruning: Pruning) -> Text {
+fn pruning_words(history: History, file: Int) -> Text {
+  pruning = history.prunings[file]
   when = match pruning.step {
     :line(number) => "script line {number}"
     :end => "the script's end"
   }
 
-  "pruned at {when} ({cause_words(pruning.cause)})"
+  "pruned at {when} ({cause_words(history.files[pruning.open_file].cause)})"
 }
 
 fn Side.file_table(self, accepted: [Accepted]) -> Text {
@@ -93,7 +94,7 @@ fn Side.file_table(self, accepted: [Accepted]) -> Text {
 
   var rows: List<List<Text>> = [["file", "started by", "lines", "bytes", "script", "now"]]
   for index, file in history.files {
-    first = file.entries.first() else panic("a file is only started for a line")
+    first = file.entries.first() else panic("the audit refuses an empty file")
     last = file.entries[file.entries.size - 1]
     rows.push([
       "{index + 1}",
@@ -101,7 +102,7 @@ fn Side.file_table(self, accepted: [Accepted]) -> Text {
       "{file.entries.size}",
       "{file.entries.sum(entry => entry.written.line.size)}",
       script_lines(accepted, first.first_message, last.end_message),
-      @path_of(index) else pruning_words(history.prunings[index]),
+      @path_of(index) else pruning_words(history, index),
     ])
   }
 

@@ -1,0 +1,61 @@
+// Judges a logger's pruning by its limits, for the audit. It shares no code with either logger.
+import time
+import ./history { Pruning }
+
+pub type Limits =
+  | count(backups: Size)                      // the old logger's
+  | room(keep_bytes: Size, keep_days: Size?)  // the new policy's
+
+// All that the limits ask of a file.
+pub data Extent { day: time.DayNumber, size: Size }
+
+pub type Verdict = within_limits | pruned_too_much | kept_too_much
+
+// Whether the closed files are over the limits, when those are `files[oldest..open]`.
+spec fn is_over(limits: Limits, files: [Extent], oldest: Int, open: Int) -> Bool {
+  0 <= oldest < open < files.size and match limits {
+    :count(backups) => files[oldest..open].size > backups
+    :room(keep_bytes, keep_days) => files[oldest..open].sum(file => file.size) > keep_bytes
+      or (keep_days is some(days) and files[open].day - files[oldest].day > days)
+  }
+}
+
+// Whether every file that was pruned had to go, at the time when it went.
+pub spec fn were_all_due(limits: Limits, files: [Extent], prunings: [Pruning]) -> Bool {
+  every index, pruning in prunings { is_over(limits, files, index, pruning.open_file) }
+}
+
+// Returns the total size of the first n files, for every n.
+fn running_sizes(files: [Extent]) -> List<Int> {
+  claim result.size == files.size + 1
+  claim every end in 0..=files.size { result[end] == files[..end].sum(file => file.size) }
+
+  var totals: List<Int> = [0]
+  for index, file in files { totals.push(totals[index] + file.size) }
+  totals
+}
+
+fn must_prune(limits: Limits, files: [Extent], totals: [Int], oldest: Int, open: Int) -> Bool {
+  if not (0 <= oldest < open < files.size) { return false }
+  match limits {
+    :count(backups) => open - oldest > backups
+    :room(keep_bytes, keep_days) => totals[open] - totals[oldest] > keep_bytes
+      or (keep_days is some(days) and files[open].day - files[oldest].day > days)
+  }
+}
+
+// `files` are all that the logger started, oldest first, and `prunings[i]` removed `files[i]`.
+pub fn judge(limits: Limits, files: [Extent], prunings: [Pruning]) -> Verdict {
+  claim (result is :pruned_too_much) == not were_all_due(limits, files, prunings)
+  claim (result is :within_limits)
+    == (were_all_due(limits, files, prunings)
+      and not is_over(limits, files, prunings.size, files.size - 1))
+
+  totals = running_sizes(files)
+  for index, pruning in prunings {
+    if not must_prune(limits, files, totals, index, pruning.open_file) { return :pruned_too_much }
+  }
+
+  if must_prune(limits, files, totals, prunings.size, files.size - 1) { return :kept_too_much }
+  :within_limits
+}
