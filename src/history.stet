@@ -8,7 +8,32 @@ pub type Step = line(Int) | end
 // `first_message..end_message`.
 pub data Entry { written: Written, first_message: Size, end_message: Size }
 
-pub data LogFile { cause: Cause, entries: List<Entry> = [] }
+pub spec fn Entry.stands_for(self, message: Int) -> Bool {
+  @first_message <= message < @end_message
+}
+
+// Its lines stand for the messages in `first_message..end_message`.
+pub type LogFile {
+  pub readonly cause: Cause,
+  pub readonly entries: List<Entry> = [],
+  pub readonly first_message: Size,
+  pub readonly end_message: Size,
+}
+  // A line stands for one message, or for as many as it counts.
+  claim @first_message <= @end_message
+  claim every entry in @entries {
+    @first_message <= entry.first_message
+      and entry.end_message == entry.first_message + (entry.written.repeats else 1)
+      and entry.end_message <= @end_message
+  }
+
+  // Each of those messages has exactly one line, and they're in order.
+  claim every message in @first_message..@end_message {
+    any entry in @entries { entry.stands_for(message) }
+  }
+  claim every j in 0..@entries.size {
+    every i in 0..j { @entries[i].end_message <= @entries[j].first_message }
+  }
 
 // `open_file` is the position of the file that was open at the time.
 pub data Pruning { step: Step, open_file: Size }
@@ -21,6 +46,15 @@ pub type History {
 }
   // The open file is never among the pruned ones.
   claim @prunings.is_empty() or @prunings.size < @files.size
+
+  // Each message is in exactly one file, and they're in order.
+  claim @message_count == (@files.last()?.end_message else 0)
+  claim every message in 0..@message_count {
+    any file in @files { file.first_message <= message < file.end_message }
+  }
+  claim every j in 0..@files.size {
+    every i in 0..j { @files[i].end_message <= @files[j].first_message }
+  }
 
 // The ways in which a logger can break the rules.
 pub table Violation | message: Str {
@@ -41,24 +75,26 @@ pub fn History.new() -> History { History {} }
 pub fn History.record(edit self, step: Step, changes: [Change]) {
   for change in changes {
     match change {
-      :started(cause) => @files.push(LogFile { cause })
+      :started(cause) =>
+        @files.push(LogFile { cause, first_message: @message_count, end_message: @message_count })
       :wrote(written) => @add_line(written)
       :pruned => @prune(step)
     }
   }
 }
 
+fn LogFile.add_line(edit self, written: Written) {
+  total = @end_message.checked_add(written.repeats else 1) else fail Violation.wrong_count
+  end_message = Size.of(total) else fail Violation.wrong_count
+  @entries.push(Entry { written, first_message: @end_message, end_message })
+  @end_message = end_message
+}
+
 fn History.add_line(edit self, written: Written) {
   if @files.is_empty() { fail Violation.no_open_file }
-  total = @message_count.checked_add(written.repeats else 1) else fail Violation.wrong_count
-  end_message = Size.of(total) else fail Violation.wrong_count
-  @files[@files.size - 1].entries.push(Entry {
-    written,
-    first_message: @message_count,
-    end_message,
-  })
-
-  @message_count = end_message
+  edit open = @files[@files.size - 1]
+  open.add_line(written)
+  @message_count = open.end_message
 }
 
 fn History.prune(edit self, step: Step) {

@@ -15,6 +15,7 @@ test "lines are numbered by the messages that they stand for, even after pruning
   expect history.files.map(
     file => file.entries.map(entry => (entry.first_message, entry.end_message))
   ) == [[(0, 1), (1, 4)], [(4, 5)]]
+  expect history.files.map(file => (file.first_message, file.end_message)) == [(0, 4), (4, 5)]
   expect history.prunings == [Pruning { step: :line(5), open_file: 1 }]
   expect history.kept_files().map(file => file.contents()) == ["a\n"]
 }

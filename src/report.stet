@@ -94,14 +94,12 @@ fn Side.file_table(self, accepted: [Accepted]) -> Text {
 
   var rows: List<List<Text>> = [["file", "started by", "lines", "bytes", "script", "now"]]
   for index, file in history.files {
-    first = file.entries.first() else panic("the audit refuses an empty file")
-    last = file.entries[file.entries.size - 1]
     rows.push([
       "{index + 1}",
       cause_words(file.cause),
       "{file.entries.size}",
       "{file.entries.sum(entry => entry.written.line.size)}",
-      script_lines(accepted, first.first_message, last.end_message),
+      script_lines(accepted, file.first_message, file.end_message),
       @path_of(index) else pruning_words(history, index),
     ])
   }
