@@ -1,6 +1,5 @@
-// Finds where two histories part, and which messages each has lost.
-import ./changes { Summaries }
-import ./history { History, LogFile }
+// Finds where two histories part.
+import ./history { LogFile }
 
 // Both count from 0, and `file` counts pruned files too.
 pub data Place { file: Size, line: Size }
@@ -42,21 +41,4 @@ pub fn first_difference(a: [LogFile], b: [LogFile]) -> Place? {
   }
 
   none
-}
-
-// Pruning takes the oldest files, so a logger always loses its first so many messages.
-pub data Losses {
-  pruned: Size,  // how many were in pruned files
-  total: Size,   // those, and any whose count was kept with nothing to say what it counts
-}
-
-pub fn losses(history: History, summaries: Summaries) -> Losses {
-  oldest = history.kept_files().first()?.entries.first()
-    else return Losses { pruned: history.message_count, total: history.message_count }
-
-  is_orphan = oldest.written.repeats is not none and summaries is :count_only
-  Losses {
-    pruned: oldest.first_message,
-    total: if is_orphan { oldest.end_message } else { oldest.first_message },
-  }
 }

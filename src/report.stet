@@ -3,15 +3,16 @@ import printf
 import unicode
 import ./audit { Accepted, Audited }
 import ./changes { Cause }
-import ./compare { Losses, Place }
+import ./compare { Place }
 import ./history { History }
+import ./losses { Losses }
 
 // One logger's part in the rehearsal.
 pub type Side { folder: Text, audited: Audited, losses: Losses }
 
 pub fn Side.new(folder: Str, take audited: Audited) -> Side {
-  losses = compare.losses(audited.history, audited.summaries)
-  Side { folder, audited, losses }
+  lost = losses.of(audited.history, audited.summaries)
+  Side { folder, audited, losses: lost }
 }
 
 fn messages(count: Int) -> Text { count.with_noun("message", "messages") }

@@ -1,5 +1,7 @@
-// Builds scripts for generated tests. There are few messages, so that they often repeat.
+// Builds scripts and histories for tests. There are few messages, so that they often repeat.
 import time
+import ./changes { Change, Written }
+import ./history { History }
 import ./script { Event }
 
 pub table Tick | seconds: Int {
@@ -36,3 +38,21 @@ pub fn source(moves: [Move]) -> Text {
 }
 
 pub fn events(moves: [Move]) -> List<Event> { script.parse(source(moves)) }
+
+// Each character is a change: | starts a file, - prunes one, a digit is a summary of that many
+// repeats, and a letter is a line.
+pub fn history_of(sketch: Str) -> History {
+  var history = History.new()
+  for char in sketch.chars {
+    change: Change = match char {
+      '|' => :started(:size)
+      '-' => :pruned
+      '1'..='9' => :wrote(Written { line: "{char}\n", repeats: Int(char) - Int('0') })
+      else => :wrote(Written { line: "{char}\n" })
+    }
+
+    history.record(:end, [change])
+  }
+
+  history
+}
