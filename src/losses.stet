@@ -1,4 +1,5 @@
 // Works out which messages can no longer be read in a logger's folder.
+import ./audit { Audited }
 import ./changes { Summaries }
 import ./history { Entry, History }
 
@@ -57,4 +58,38 @@ pub fn of(history: History, summaries: Summaries) -> Losses {
   }
 
   Losses { pruned, total: history.message_count }
+}
+
+// The messages in `first..end`.
+pub data Span { first: Size, end: Size } where first <= end
+
+spec fn Span.has(self, message: Int) -> Bool { @first <= message < @end }
+
+pub fn Span.size(self) -> Size { @end - @first }
+
+pub data Shares { both: Span, only_old: Span, only_new: Span }
+
+// Sorts the lost messages by who lost them.
+pub fn share(before: Audited, after: Audited) -> Shares {
+  require before.history.message_count == after.history.message_count
+  claim every message in 0..before.history.message_count {
+    by_old = is_lost(before.history, before.summaries, message)
+    by_new = is_lost(after.history, after.summaries, message)
+    result.both.has(message) == (by_old and by_new)
+      and result.only_old.has(message) == (by_old and not by_new)
+      and result.only_new.has(message) == (by_new and not by_old)
+  }
+
+  claim every span in [result.both, result.only_old, result.only_new] {
+    span.end <= before.history.message_count
+  }
+
+  old_total = of(before.history, before.summaries).total
+  new_total = of(after.history, after.summaries).total
+  both = min(old_total, new_total)
+  Shares {
+    both: Span { first: 0, end: both },
+    only_old: Span { first: both, end: old_total },
+    only_new: Span { first: both, end: new_total },
+  }
 }

@@ -5,7 +5,7 @@ import ./audit { Accepted, Audited }
 import ./changes { Cause }
 import ./compare { Place }
 import ./history { History }
-import ./losses { Losses }
+import ./losses { Losses, Span }
 
 // One logger's part in the rehearsal.
 pub type Side { folder: Text, audited: Audited, losses: Losses }
@@ -109,18 +109,18 @@ fn Side.file_table(self, accepted: [Accepted]) -> Text {
   table_text.lines().map(row => "  {row}\n").join("")
 }
 
-fn lost_by_both(before: Side, after: Side, accepted: [Accepted]) -> Text {
-  count = min(before.losses.total, after.losses.total)
-  if count == 0 { return "Lost by both: none\n" }
-  "Lost by both: {messages(count)}, from script {script_lines(accepted, 0, count)}\n"
+fn lost_by_both(span: Span, accepted: [Accepted]) -> Text {
+  if span.size() == 0 { return "Lost by both: none\n" }
+  source = script_lines(accepted, span.first, span.end)
+  "Lost by both: {messages(span.size())}, from script {source}\n"
 }
 
 // Lists the messages that this side lost and the other kept.
-fn Side.lost_alone(self, title: Str, other: Side, accepted: [Accepted]) -> Text {
-  if @losses.total <= other.losses.total { return "Lost only by {title}: none\n" }
+fn Side.lost_alone(self, title: Str, span: Span, accepted: [Accepted]) -> Text {
+  if span.size() == 0 { return "Lost only by {title}: none\n" }
 
-  var listing = "Lost only by {title}: {messages(@losses.total - other.losses.total)}\n"
-  for index in other.losses.total..@losses.total {
+  var listing = "Lost only by {title}: {messages(span.size())}\n"
+  for index in span.first..span.end {
     note = if index >= @losses.pruned { "  (its count is kept, but not its text)" } else { "" }
     listing.add("  line {accepted[index].line_number}: {shown(accepted[index].line)}{note}\n")
   }
@@ -130,14 +130,15 @@ fn Side.lost_alone(self, title: Str, other: Side, accepted: [Accepted]) -> Text 
 
 pub fn text(before: Side, after: Side, accepted: [Accepted], restart_count: Int) -> Text {
   restarts = restart_count.with_noun("restart", "restarts")
+  shares = losses.share(before.audited, after.audited)
   sections = [
     "Rehearsed {messages(accepted.size)} and {restarts}.\n",
     difference(before, after, accepted),
     before.totals() + before.file_table(accepted),
     after.totals() + after.file_table(accepted),
-    lost_by_both(before, after, accepted)
-      + before.lost_alone("the old logger", after, accepted)
-      + after.lost_alone("the new policy", before, accepted),
+    lost_by_both(shares.both, accepted)
+      + before.lost_alone("the old logger", shares.only_old, accepted)
+      + after.lost_alone("the new policy", shares.only_new, accepted),
   ]
   sections.join("\n")
 }
