@@ -51,6 +51,25 @@ fn is_summary(line: Line, summaries: Summaries, count: Int, last: Accepted) -> B
   }
 }
 
+// Whether the entry is its message's own line, or counts only repeats of the message before it.
+pub spec fn is_faithful(entry: Entry, accepted: [Accepted]) -> Bool {
+  entry.first_message < entry.end_message <= accepted.size
+    and if entry.written.repeats is none {
+      entry.written.line == accepted[entry.first_message].line
+    } else {
+      entry.first_message > 0 and every repeat in entry.first_message..entry.end_message {
+        accepted[repeat].message == accepted[repeat - 1].message
+      }
+    }
+}
+
+// Whether the history's lines and counts stand for just these messages.
+pub spec fn accounts_for(history: History, accepted: [Accepted]) -> Bool {
+  history.message_count == accepted.size and every file in history.files {
+    every entry in file.entries { is_faithful(entry, accepted) }
+  }
+}
+
 fn check_entry(entry: Entry, summaries: Summaries, accepted: [Accepted]) {
   if entry.written.repeats is none {
     if entry.written.line != accepted[entry.first_message].line { fail Violation.wrong_line }
@@ -96,6 +115,8 @@ pub fn check(
   accepted: [Accepted],
   stored: [StoredFile],
 ) -> Audited {
+  claim if succeeds { accounts_for(result.history, accepted) }
+
   if history.message_count != accepted.size { fail Violation.wrong_count }
   for file in history.files {
     for entry in file.entries { check_entry(entry, terms.summaries, accepted) }

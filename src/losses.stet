@@ -1,7 +1,8 @@
 // Works out which messages can no longer be read in a logger's folder.
-import ./audit { Audited }
+import ./audit { Accepted, Audited }
 import ./changes { Summaries }
 import ./history { Entry, History }
+import ./script { Message }
 
 // Whether the line gives its message's text, and not just a count.
 spec fn has_text(entry: Entry, summaries: Summaries) -> Bool {
@@ -58,6 +59,57 @@ pub fn of(history: History, summaries: Summaries) -> Losses {
   }
 
   Losses { pruned, total: history.message_count }
+}
+
+// Whether a kept line gives this level and text.
+spec fn can_read(
+  history: History,
+  summaries: Summaries,
+  accepted: [Accepted],
+  wanted: Message,
+) -> Bool {
+  any file in history.prunings.size..history.files.size {
+    any entry in history.files[file].entries {
+      has_text(entry, summaries) and accepted.get(entry.first_message)?.message == wanted
+    }
+  }
+}
+
+// No line is missing between a kept line and the end.
+proof fn counted_after_text(history: History, summaries: Summaries, message: Size) {
+  require message < history.message_count and follows_text(history, summaries, message)
+  claim is_counted(history, message)
+}
+
+// Nobody is told that a message survives when its text has gone.
+pub proof fn kept_can_be_read(
+  history: History,
+  summaries: Summaries,
+  accepted: [Accepted],
+  message: Size,
+) {
+  require audit.accounts_for(history, accepted)
+  require message < accepted.size and not is_lost(history, summaries, message)
+  claim can_read(history, summaries, accepted, accepted[message].message)
+
+  prove every file in history.prunings.size..history.files.size {
+    every entry in history.files[file].entries {
+      if entry.stands_for(message) {
+        can_read(history, summaries, accepted, accepted[message].message)
+      }
+    }
+  } by {
+    prove audit.is_faithful(entry, accepted)
+    if message == entry.first_message and has_text(entry, summaries) {
+      prove can_read(history, summaries, accepted, accepted[message].message)
+    } else {
+      // It's a repeat of the message before, which is kept too.
+      prove message > 0 and accepted[message].message == accepted[message - 1].message
+      prove follows_text(history, summaries, message - 1)
+      counted_after_text(history, summaries, message - 1)
+      kept_can_be_read(history, summaries, accepted, message - 1)
+    }
+  }
 }
 
 // The messages in `first..end`.
