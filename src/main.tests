@@ -1,5 +1,6 @@
 // These tests run the real main on a simulated machine, with the real C code.
 import server/scenarios { CommandResult, main_host, read_file, run_command, start_command }
+import ./models
 import ./old_logger { OldLogger }
 import ./samples
 
@@ -165,64 +166,196 @@ test "there's no report if the old logger fails its audit" with scenarios {
   })
 }
 
-// Counts the messages that a reader could recover from these lines, given nothing else.
-fn readable_count(log: Str) -> Int {
-  var count = 0
-  for line in log.lines() {
+// The name and contents of each file, oldest first.
+type Folder = List<(Text, Text)>
+
+fn old_folder() -> Folder {
+  files = old_logger.stored_files(grants.writable("out"))
+  files.map(file => (copy file.name, file.contents.utf8_lossy()))
+}
+
+fn new_folder() -> Folder {
+  paths = main_host().edit_disk(disk => disk.files.keys()).sorted()
+  paths.filter_map(path => {
+    name: Text = try path.strip_prefix("out/new/")
+    (name, read_file(path) else panic("it was listed"))
+  })
+}
+
+// What a reader makes of a folder, given nothing else.
+data Reading {
+  in_full: Int = 0,  // lines that aren't summaries
+  repeats: Int = 0,
+  messages: List<Text> = [],  // the level and text of each, if those can be told
+}
+
+fn read_back(folder: Folder) -> Reading {
+  var reading = Reading {}
+  for line in folder.map(file => copy file.1).join("").lines() {
     words = line.words().list()
-    count += match words[2..] {
-      ["REPEAT", repeats, ..] => repeats.to_int() else panic("a summary has a count")
-      [_, "last", "message", "repeated", repeats, _] => {
-        if count == 0 { 0 } else { repeats.to_int() else panic("a summary has a count") }
+    match words[2..] {
+      ["REPEAT", digits, ..] => {
+        count = digits.to_int() else panic("a summary has a count")
+        reading.repeats += count
+        reading.messages.grow_by(count, words[5..].join(" "))
       }
-      else => 1
+      [_, "last", "message", "repeated", digits, _] => {
+        count = digits.to_int() else panic("a summary has a count")
+        reading.repeats += count
+        if reading.messages.last() is some(last) { reading.messages.grow_by(count, last) }
+      }
+      else => {
+        reading.in_full += 1
+        reading.messages.push(words[2..].join(" "))
+      }
     }
   }
 
-  count
+  reading
 }
 
-// The script lines that the report lists under this heading.
-fn listed_under(heading: Str, report_text: Str) -> List<Int> {
-  (_, some(section)) = report_text.cut_text(heading) else panic("every report has both headings")
-  var numbers = List<Int>()
-  for line in section.lines()[1..] {
-    rest = line.strip_prefix("  line ") else break
-    numbers.push(rest.cut(':').0.to_int() else panic("a lost line has its number"))
+// A message's line in the script, and the line that it has in a log.
+data Logged { number: Int, line: Text }
+
+fn count_of(logged: [Logged]) -> Text {
+  if logged.is_empty() { "none" } else { logged.size.with_noun("message", "messages") }
+}
+
+fn expect_totals(section: Str, name: Str, written: Folder, kept: Folder, logged: [Logged]) {
+  all = read_back(written)
+  readable = read_back(kept).messages
+  expect readable
+    == logged.last_items(readable.size).map(each => each.line.words().list()[2..].join(" "))
+  expect section.lines()[0]
+    == "{name}: {all.in_full} written in full + {all.repeats} counted as repeats"
+      + " = {logged.size.with_noun("message", "messages")}; {readable.size} kept, {logged.size - readable.size} lost"
+}
+
+fn expect_file_table(section: Str, name: Str, written: Folder, kept: Folder) {
+  rows = section.lines().last_items(max(section.lines().size - 2, 0))
+  expect rows.size == written.size
+  for index, row in rows {
+    cells = row.split_text("  ").map(cell => cell.trim()).filter(cell => not cell.is_empty())
+    contents = written[index].1
+    expect cells[2] == "{contents.count("\n")}" and cells[3] == "{contents.size}"
+    if kept.get(index - (written.size - kept.size)) is some(file) {
+      expect cells[5] == "{name}/{file.0}"
+    } else {
+      expect cells[5].starts_with("pruned at ")
+    }
+  }
+}
+
+// Lists the messages that can be read in the other folder, and not in this one.
+fn lost_alone(title: Str, folder: Folder, other: Folder, logged: [Logged]) -> Text {
+  reading = read_back(folder)
+  readable = logged.last_items(reading.messages.size)
+  counted = logged.last_items(reading.in_full + reading.repeats)
+  lost = logged.last_items(read_back(other).messages.size).filter(each => not readable.has(each))
+
+  var listing = "Lost only by {title}: {count_of(lost)}\n"
+  for message in lost {
+    note = if counted.has(message) { "  (its count is kept, but not its text)" } else { "" }
+    listing.add("  line {message.number}: {message.line.trim_suffix("\n")}{note}\n")
   }
 
-  numbers
+  listing
+}
+
+fn lost_by_both(logged: [Logged]) -> Text {
+  kept = max(read_back(old_folder()).messages.size, read_back(new_folder()).messages.size)
+  lost = logged[..logged.size - kept]
+  source: Text = match lost {
+    [] => ""
+    [only] => ", from script line {only.number}"
+    else => ", from script lines {lost[0].number}-{lost[lost.size - 1].number}"
+  }
+
+  "Lost by both: {count_of(lost)}{source}\n"
+}
+
+// Checks the folders against the models, and the report against what can be read in the folders.
+fn expect_true_report(source: Str, options: Str, settings: Settings, policy: Policy) {
+  events = script.parse(source)
+  logged = events.filter_map(event => {
+    :log(message) = event.action else return none
+    Logged {
+      number: event.line_number,
+      line: models.line_at(event, message.level.label, message.text),
+    }
+  })
+
+  old_written = models.old_folder(Settings { ..settings, backups: events.size }, events)
+  new_written = models.new_folder(Policy { ..policy, keep_bytes: 1 << 48, keep_days: none }, events)
+  with_script(source, () => {
+    outcome = run_command("script --out out {options}")
+    expect outcome.exit_code == 0 and outcome.stderr == ""
+    expect old_folder() == models.old_folder(settings, events)
+    expect new_folder() == models.new_folder(policy, events)
+
+    sections = outcome.stdout.split_text("\n\n").list()
+    expect sections.size == 5
+    expect sections[0]
+      == "Rehearsed {logged.size.with_noun("message", "messages")} and {(events.size - logged.size).with_noun("restart", "restarts")}."
+    expect_totals(sections[2], "old", old_written, old_folder(), logged)
+    expect_totals(sections[3], "new", new_written, new_folder(), logged)
+    expect_file_table(sections[2], "old", old_written, old_folder())
+    expect_file_table(sections[3], "new", new_written, new_folder())
+    expect sections[4]
+      == lost_by_both(logged)
+        + lost_alone("the old logger", old_folder(), new_folder(), logged)
+        + lost_alone("the new policy", new_folder(), old_folder(), logged)
+  })
 }
 
 type Backups = Int where 0 <= it <= 3
 
-test "the report lists just the messages that can be read in one folder and not the other" (
+test "the report's files, totals and losses are what can be read in the folders" (
   moves: List<samples.Move>,
   max_bytes: samples.FileLimit,
   backups: Backups,
+  new_max_bytes: samples.FileLimit?,
+  keep_bytes: samples.Room?,
+  keep_days: samples.Days?,
 ) with scenarios {
-  with_script(samples.source(moves), () => {
-    outcome = run_command("script --out out --old-max-bytes {max_bytes} --old-backups {backups}")
-    expect outcome.exit_code == 0
+  var options = "--old-max-bytes {max_bytes} --old-backups {backups}"
+  if new_max_bytes is some(limit) { options.add(" --new-max-bytes {limit}") }
+  if keep_bytes is some(limit) { options.add(" --new-keep-bytes {limit}") }
+  if keep_days is some(limit) { options.add(" --new-keep-days {limit}") }
 
-    old_files = old_logger.stored_files(grants.writable("out"))
-    old_log = old_files.map(file => file.contents.utf8_lossy()).join("")
-    new_names = outcome.stdout.words().filter(word => word.starts_with("new/")).sorted()
-    new_log = Set.of(new_names)
-      .keys()
-      .map(name => read_file("out/{name}") else panic("the report names real files"))
-      .join("")
+  policy = Policy {
+    max_bytes: new_max_bytes else max_bytes,
+    keep_bytes: keep_bytes else (max_bytes * backups),
+    keep_days,
+  }
 
-    var numbers = List<Int>()
-    for index, move in moves {
-      if move.happening != :restart { numbers.push(index + 1) }
-    }
+  expect_true_report(samples.source(moves), options, Settings { max_bytes, backups }, policy)
+}
 
-    old_kept = numbers.last_items(readable_count(old_log))
-    new_kept = numbers.last_items(readable_count(new_log))
-    expect listed_under("Lost only by the old", outcome.stdout)
-      == new_kept.filter(number => not old_kept.has(number))
-    expect listed_under("Lost only by the new", outcome.stdout)
-      == old_kept.filter(number => not new_kept.has(number))
-  })
+test "the same holds of the example, whichever logger loses more" with scenarios {
+  (backups, keep_bytes) = (each(0, 2, 3), each(0, 220))
+  expect_true_report(
+    night.utf8_lossy(),
+    "--old-max-bytes 120 --old-backups {backups} --new-keep-bytes {keep_bytes}",
+    Settings { max_bytes: 120, backups },
+    Policy { max_bytes: 120, keep_bytes, keep_days: none },
+  )
+}
+
+test "the same holds when the clock jumps between its first and last days" with scenarios {
+  source = """
+    0000-01-01 00:00:00 INFO a
+    9999-12-31 23:59:59 INFO a
+    9999-12-31 23:59:59 restart
+    0000-01-01 00:00:00 INFO
+    0000-01-01 00:00:00 INFO
+    0000-01-09 00:00:00 INFO b
+    """
+  policy = Policy { max_bytes: 1_000_000, keep_bytes: 5_000_000, keep_days: 1 }
+  expect_true_report(
+    source,
+    "--new-keep-days 1",
+    Settings { max_bytes: 1_000_000, backups: 5 },
+    policy,
+  )
 }

@@ -7,7 +7,7 @@ import ./rotation { Policy }
 import ./script { Event, Message }
 
 // A tab is the only control character in the samples.
-fn line_at(event: Event, label: Str, text: Str) -> Text {
+pub fn line_at(event: Event, label: Str, text: Str) -> Text {
   stamp = time.format(event.at)[..19].replace("T", " ")
   "{stamp} {label.pad_end(5)} {text.replace("\t", "#011")}\n"
 }

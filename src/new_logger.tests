@@ -60,14 +60,11 @@ test "a full disk is a failure" {
   }
 }
 
-type Room = Int where 0 <= it <= 400
-type Days = Int where 0 <= it <= 8
-
 test "any script leaves the files that the model does, and passes the audit" (
   moves: List<samples.Move>,
   max_bytes: samples.FileLimit,
-  keep_bytes: Room,
-  keep_days: Days?,
+  keep_bytes: samples.Room,
+  keep_days: samples.Days?,
 ) {
   policy = Policy { max_bytes, keep_bytes, keep_days }
   events = samples.events(moves)

@@ -26,6 +26,8 @@ pub data Move { tick: Tick, happening: Happening }
 
 // A short line has 28 bytes, so these range from less than one line to several.
 pub type FileLimit = Int where 1 <= it <= 150
+pub type Room = Int where 0 <= it <= 400
+pub type Days = Int where 0 <= it <= 8
 
 pub fn source(moves: [Move]) -> Text {
   var source = "", now = time.parse("2027-01-06T23:59:57Z") else panic("this time is valid")
