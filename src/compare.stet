@@ -1,5 +1,6 @@
 // Finds where two histories part.
 import ./history { LogFile }
+import ./line_format { Line }
 
 // Both count from 0, and `file` counts pruned files too.
 pub data Place { file: Size, line: Size }
@@ -17,21 +18,24 @@ fn agree_at(a: [LogFile], b: [LogFile], file: Size, line: Size) -> Bool {
   a[file].entries[line].written.line == b[file].entries[line].written.line
 }
 
-spec fn same_file(a: [LogFile], b: [LogFile], file: Size) -> Bool {
-  line_count(a, file) == line_count(b, file) and every line in 0..line_count(a, file) {
-    a[file].entries[line].written.line == b[file].entries[line].written.line
-  }
+// The claim has its own terms, so that a slip in the helpers above can't change it too.
+spec fn line_at(files: [LogFile], file: Int, line: Int) -> Line? {
+  files.get(file)?.entries.get(line)?.written.line
 }
 
 // Pairs the files in the order that they were started, since their names never match.
 pub fn first_difference(a: [LogFile], b: [LogFile]) -> Place? {
   claim if result is some(place) {
-    not same_file(a, b, place.file)
-      and not agree_at(a, b, place.file, place.line)
-      and (every file in 0..place.file { same_file(a, b, file) })
-      and every line in 0..place.line { agree_at(a, b, place.file, line) }
-  } else {
-    every file in 0..max(a.size, b.size) { same_file(a, b, file) }
+    line_at(a, place.file, place.line) != line_at(b, place.file, place.line)
+  }
+
+  // They agree everywhere before that place, or everywhere if there's none.
+  claim every file: Size {
+    every line: Size {
+      line_at(a, file, line) == line_at(b, file, line)
+        or (result is some(place)
+          and (place.file < file or (place.file == file and place.line <= line)))
+    }
   }
 
   for file in 0..max(a.size, b.size) {

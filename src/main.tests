@@ -84,6 +84,23 @@ test "folders may differ only in what was pruned" with scenarios {
   expect_in_report(source, options, "first differ in file 1, which survives only as {path}.\n")
 }
 
+test "a message that reads like a count is one message, so one logger may run out of files"
+    with scenarios {
+  source = """
+    2027-01-06 09:00:00 INFO last message repeated 2 times
+    2027-01-07 09:00:00 INFO last message repeated 2 times
+    2027-01-07 09:00:00 INFO last message repeated 2 times
+    """
+  expect_in_report(
+    source,
+    "--old-max-bytes 1",
+    each(
+      "first differ in file 3, at line 1.\n  old has no such file.\n",
+      "old: 1 written in full + 2 counted as repeats = 3 messages; 3 kept, 0 lost\n",
+    ),
+  )
+}
+
 test "a message can't send commands to the terminal" with scenarios {
   source = "{three_lines}\x1b[2J\u{9b}"
   expect_in_report(source, "--old-max-bytes 60", "INFO  c#033[2J\u{fffd}\n")
