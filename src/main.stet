@@ -88,6 +88,10 @@ fn rehearse_new(out: Path, policy: Policy, events: [Event], accepted: [audit.Acc
 }
 
 fn run(options: Options) {
+  // No logger starts unless this run has made both folders.
+  claim before old_logger.replay(_, _, _) { make_twin_folders returned _ }
+  claim before new_logger.replay(_, _, _) { make_twin_folders returned _ }
+
   settings = Settings { max_bytes: options.old_max_bytes, backups: options.old_backups }
   policy = options.new_policy()
   events = read_script(options.script.path())

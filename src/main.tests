@@ -1,5 +1,6 @@
 // These tests run the real main on a simulated machine, with the real C code.
 import server/scenarios { CommandResult, main_host, read_file, run_command, start_command }
+import ./line_format { LineFormat }
 import ./models
 import ./old_logger { OldLogger }
 import ./samples
@@ -180,6 +181,36 @@ test "there's no report if the old logger fails its audit" with scenarios {
     OldLogger.read_folder.answer_next([])
     expect run_command("script --out out")
       == failure("the old logger left files that aren't the newest ones it wrote")
+  })
+}
+
+test "there's no report if the new logger fails its audit" with scenarios {
+  with_script("2027-01-06 09:00:00 INFO a", () => {
+    // The line is formatted once for the audit, and then by the new logger.
+    LineFormat.format.answer_next("2027-01-06 09:00:00 INFO  a\n")
+    LineFormat.format.answer_next("2027-01-06 09:00:00 INFO  b\n")
+    expect run_command("script --out out")
+      == failure("the new logger wrote a line that isn't its message")
+  })
+}
+
+test "whichever read or write fails, the command says so or gives a true report" with scenarios {
+  with_script(night.utf8_lossy(), () => {
+    outcome = simulate(
+      only: [:error],
+      () => run_command("script --out out --old-max-bytes 120 --old-backups 2"),
+    )
+    if outcome.exit_code == 0 {
+      expect outcome == CommandResult { stdout: night_report.utf8_lossy() }
+      policy = Policy { max_bytes: 120, keep_bytes: 240, keep_days: none }
+      expect new_folder() == models.new_folder(policy, script.parse(night))
+    } else if outcome.stderr.starts_with("rehearse: the report is incomplete: ") {
+      expect outcome.exit_code == 1 and night_report.starts_with(outcome.stdout)
+    } else {
+      expect outcome.stdout == "" and outcome.stderr.starts_with("rehearse: ")
+      expect outcome.exit_code
+        == if outcome.stderr.starts_with("rehearse: the new logger failed: ") { 1 } else { 2 }
+    }
   })
 }
 
