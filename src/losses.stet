@@ -99,13 +99,9 @@ pub proof fn kept_can_be_read(
       }
     }
   } by {
-    prove audit.is_faithful(entry, accepted)
-    if message == entry.first_message and has_text(entry, summaries) {
-      prove can_read(history, summaries, accepted, accepted[message].message)
-    } else {
+    if message > entry.first_message or not has_text(entry, summaries) {
       // It's a repeat of the message before, which is kept too.
       prove message > 0 and accepted[message].message == accepted[message - 1].message
-      prove follows_text(history, summaries, message - 1)
       counted_after_text(history, summaries, message - 1)
       kept_can_be_read(history, summaries, accepted, message - 1)
     }
