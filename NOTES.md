@@ -12,7 +12,8 @@
 1. A line is never split between files.
 2. Pruning always takes the oldest closed file first, and never the file that's being written.
 3. Before pruning, written lines plus repeat counts account for every accepted message.
-4. A restart never overwrites a file that should be kept.
+4. A restart never overwrites a file that should be kept. A file should be kept until its logger's
+   limits require pruning it.
 5. Both loggers get the same messages at the same times, and format a message in the same way.
 6. The report describes the files that are really in the two folders.
 7. A rehearsal never changes the files of an earlier one.
@@ -20,6 +21,8 @@
 ## Other rules
 - A message is lost if its file was pruned, or if all that's left is an old-style count whose
   message was pruned. A repeat whose count and text both survive is kept, though its own time isn't.
+- A message that reads like a count, such as `last message repeated 2 times`, is one message in the
+  report, though a reader of the old logger's files couldn't tell it from a count.
 - A repeat has the same level and text as the message before it. A restart ends a run of repeats.
 - The clock may go backward. Any change of day starts a file, and "oldest" means started first. So a
   file that's dated in the future holds up pruning by age, until it's pruned for room.
@@ -31,4 +34,6 @@
   three octal digits.
 - A script has to be UTF-8, and spaces around a message's text are dropped. One bad line refuses the
   whole script before any log is written, though the `--out` folder itself may have been made.
+- An I/O error in either logger fails the rehearsal, with no report. So does a file that outgrows
+  `ulimit -f`, but with that below about 550 KB the command can't call C at all, and panics.
 - A rehearsal that fails or is killed leaves what it had written. Nothing is synced to the disk.

@@ -86,8 +86,21 @@ on each run, apart from the fourth.
   picked.
 - A restart takes up every file that it finds, and a new file's number is higher than all of theirs.
   Finding them in the folder is only tested.
+
+These are about the report. They go by each logger's record of what it wrote and pruned, which the
+audit below checks against its folder. Putting their answers into words is only tested.
+- The record gives each message exactly one line, in order, which is its own or a count.
+- A message is called lost just when no kept line stands for it, or only a count that has no text
+  and no full line kept before it.
+- If the record has passed the audit, a message that isn't called lost has its level and text in
+  some kept line.
+- Each lost message is put under just one of "both", "only old" and "only new", the right one, and
+  no other message is.
 - The difference that's found between the two loggers' lines is the first, and one is found if there
-  is one.
+  is one. If the lines are the same, finding the first file that only one kept is only tested.
+
+Neither logger is started unless making the two folders has succeeded. That this refuses the folders
+of an earlier rehearsal is only tested.
 
 ## What's checked on each run
 Nothing is proved about the C code, which runs in a sandbox that can write only below `--out`. Each
@@ -99,7 +112,16 @@ logger says what it wrote and pruned, and there's no report unless both pass an 
   within them. No file is empty.
 - Its folder holds exactly its newest files, byte for byte, and so only whole lines.
 
+Two parts of the audit are proved: that a record which passes has the script's lines and counts, and
+that pruning is judged rightly, given each file's size and day. Finding those, reading a summary's
+text and comparing the folder are only tested. The audit takes the logger's word for when it pruned.
+
 ## What's only tested
-Reading the script, the line format, when the old logger rotates, how it dates a count, working out
-what was lost, the report's wording, and leaving an earlier rehearsal alone. Generated scripts compare
-the new folder with a plain model, and the report's lost lines with what can be read in the folders.
+- Reading the script and the options, and the line format.
+- The files' names, when the old logger rotates, and how it dates a count. Generated scripts compare
+  each logger's folder with a plain model (src/models.tests).
+- The report's wording. Generated scripts and options compare its totals, its files and its lost
+  lines with what can be read in the folders. Only fixed cases cover the first difference's wording,
+  and the table's reasons and script lines.
+- What the command says after an I/O error in either logger, and that it leaves an earlier or a
+  simultaneous rehearsal alone.
