@@ -85,6 +85,25 @@ test "folders may differ only in what was pruned" with scenarios {
   expect_in_report(source, options, "first differ in file 1, which survives only as {path}.\n")
 }
 
+test "a file that only one logger kept comes before a later file whose lines differ"
+    with scenarios {
+  source = """
+    2027-01-06 09:00:00 INFO a
+    2027-01-07 09:00:00 INFO b
+    2027-01-08 09:00:00 INFO c
+    2027-01-08 09:00:01 INFO c
+    """
+  expect_in_report(
+    source,
+    "--old-backups 1",
+    """
+      The files first differ in file 1, which survives only as new/app-000001-2027-01-06.log.
+      Their lines first differ in file 3, at line 2.
+        old/app.log has this, from script line 4:
+      """,
+  )
+}
+
 test "a message that reads like a count is one message, so one logger may run out of files"
     with scenarios {
   source = """
