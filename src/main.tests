@@ -341,6 +341,58 @@ fn lost_by_both(logged: [Logged]) -> Text {
   "Lost by both: {count_of(lost)}{source}\n"
 }
 
+// Every file that a logger wrote, and those of them that are left.
+data Twin { name: Text, written: Folder, kept: Folder }
+
+fn Twin.path_of(self, file: Int) -> Text? {
+  (name, _) = try @kept.get(file - (@written.size - @kept.size))
+  "{@name}/{name}"
+}
+
+fn Twin.lines_of(self, file: Int) -> List<Str> {
+  if file < @written.size { @written[file].1.lines() } else { [] }
+}
+
+// How many messages come before that line of that file.
+fn Twin.messages_before(self, file: Int, line: Int) -> Int {
+  start = @lines_of(file)[..line].join("\n")
+  reading = read_back(@written[..file] + [("", start)])
+  reading.in_full + reading.repeats
+}
+
+fn script_lines(logged: [Logged]) -> Text {
+  if logged.size == 1 { return "line {logged[0].number}" }
+  "lines {logged[0].number}-{logged[logged.size - 1].number}"
+}
+
+fn Twin.describe(self, file: Int, line: Int, logged: [Logged]) -> Text {
+  if file >= @written.size { return "  {@name} has no such file." }
+  path = @path_of(file) else "{@name} (since pruned)"
+  lines = @lines_of(file)
+  if line >= lines.size { return "  {path} ends before that line." }
+  source = script_lines(logged[@messages_before(file, line)..@messages_before(file, line + 1)])
+  "  {path} has this, from script {source}:\n    {lines[line]}"
+}
+
+// Two files are alike if they were given the same lines, and both or neither of them survive.
+fn first_difference(a: Twin, b: Twin, logged: [Logged]) -> Text {
+  files = List.filled_by(max(a.written.size, b.written.size), file => file)
+  first = files.find_where(file => {
+    a.lines_of(file) != b.lines_of(file) or (a.path_of(file) is none) != (b.path_of(file) is none)
+  }) else return "The files don't differ, apart from their names."
+
+  path = a.path_of(first) else b.path_of(first) else "neither"
+  survival = "files first differ in file {first + 1}, which survives only as {path}."
+  file = files.find_where(file => a.lines_of(file) != b.lines_of(file))
+    else return "The same lines were written, but the {survival}"
+
+  var line = 0
+  while a.lines_of(file).get(line) == b.lines_of(file).get(line) { line += 1 }
+  opening: Text = if file == first { "The files" } else { "The {survival}\nTheir lines" }
+  "{opening} first differ in file {file + 1}, at line {line + 1}.\n"
+    + "{a.describe(file, line, logged)}\n{b.describe(file, line, logged)}"
+}
+
 // Checks the folders against the models, and the report against what can be read in the folders.
 fn expect_true_report(source: Str, options: Str, settings: Settings, policy: Policy) {
   events = script.parse(source)
@@ -364,6 +416,9 @@ fn expect_true_report(source: Str, options: Str, settings: Settings, policy: Pol
     expect sections.size == 5
     expect sections[0]
       == "Rehearsed {logged.size.with_noun("message", "messages")} and {(events.size - logged.size).with_noun("restart", "restarts")}."
+    old_twin = Twin { name: "old", written: old_written, kept: old_folder() }
+    new_twin = Twin { name: "new", written: new_written, kept: new_folder() }
+    expect sections[1] == first_difference(old_twin, new_twin, logged)
     expect_totals(sections[2], "old", old_written, old_folder(), logged)
     expect_totals(sections[3], "new", new_written, new_folder(), logged)
     expect_file_table(sections[2], "old", old_written, old_folder())
@@ -377,7 +432,7 @@ fn expect_true_report(source: Str, options: Str, settings: Settings, policy: Pol
 
 type Backups = Int where 0 <= it <= 3
 
-test "the report's files, totals and losses are what can be read in the folders" (
+test "the report's difference, files, totals and losses are what can be read in the folders" (
   moves: List<samples.Move>,
   max_bytes: samples.FileLimit,
   backups: Backups,
