@@ -29,7 +29,7 @@
 - A clock that jumps far ahead makes every closed file too old for `--new-keep-days`.
 - Files are started and pruned only when a line is written, so none is ever empty.
 - The two folders' files are paired in the order that they were started. Pruned files are compared
-  too, and names aren't.
+  too, and names aren't. Two files differ if their lines do, or if just one of them was pruned.
 - A line is never shortened or refused for its length. Control characters are written as `#` and
   three octal digits.
 - A script has to be UTF-8, and spaces around a message's text are dropped. One bad line refuses the

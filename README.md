@@ -96,8 +96,9 @@ audit below checks against its folder. Putting their answers into words is only 
   some kept line.
 - Each lost message is put under just one of "both", "only old" and "only new", the right one, and
   no other message is.
-- The difference that's found between the two loggers' lines is the first, and one is found if there
-  is one. If the lines are the same, finding the first file that only one kept is only tested.
+- The first file that's said to differ is the first whose lines differ or that just one logger
+  pruned, and the first line that's said to differ is the first that does. Each is found if there is
+  one.
 
 Neither logger is started unless making the two folders has succeeded. That this refuses the folders
 of an earlier rehearsal is only tested.
@@ -120,8 +121,8 @@ text and comparing the folder are only tested. The audit takes the logger's word
 - Reading the script and the options, and the line format.
 - The files' names, when the old logger rotates, and how it dates a count. Generated scripts compare
   each logger's folder with a plain model (src/models.tests).
-- The report's wording. Generated scripts and options compare its totals, its files and its lost
-  lines with what can be read in the folders. Only fixed cases cover the first difference's wording,
-  and the table's reasons and script lines.
+- The report's wording. Generated scripts and options compare its first difference, its totals, its
+  files and its lost lines with what can be read in the folders. Only fixed cases cover the table's
+  reasons and script lines.
 - What the command says after an I/O error in either logger, and that it leaves an earlier or a
   simultaneous rehearsal alone.

@@ -1,5 +1,5 @@
 // Finds where two histories part.
-import ./history { LogFile }
+import ./history { History, LogFile }
 import ./line_format { Line }
 
 // Both count from 0, and `file` counts pruned files too.
@@ -24,7 +24,7 @@ spec fn line_at(files: [LogFile], file: Int, line: Int) -> Line? {
 }
 
 // Pairs the files in the order that they were started, since their names never match.
-pub fn first_difference(a: [LogFile], b: [LogFile]) -> Place? {
+fn first_unequal_line(a: [LogFile], b: [LogFile]) -> Place? {
   claim if result is some(place) {
     line_at(a, place.file, place.line) != line_at(b, place.file, place.line)
   }
@@ -45,4 +45,48 @@ pub fn first_difference(a: [LogFile], b: [LogFile]) -> Place? {
   }
 
   none
+}
+
+pub type Difference =
+  | lines(Place)
+  // Just one logger pruned the file, whose lines are the same.
+  | pruning(file: Size, later: Place?)
+
+spec fn Difference.file(self) -> Int {
+  match self {
+    :lines(place) => place.file
+    :pruning(file, _) => file
+  }
+}
+
+spec fn pruned_by_just_one(a: History, b: History, file: Int) -> Bool {
+  (file < a.prunings.size) != (file < b.prunings.size)
+}
+
+spec fn has_same_lines(a: History, b: History, file: Int) -> Bool {
+  every line: Size { line_at(a.files, file, line) == line_at(b.files, file, line) }
+}
+
+pub fn first_difference(a: History, b: History) -> Difference? {
+  claim match result {
+    some(:lines(place)) => place == first_unequal_line(a.files, b.files)
+    some(:pruning(file, later)) => pruned_by_just_one(a, b, file)
+      and has_same_lines(a, b, file)
+      and later == first_unequal_line(a.files, b.files)
+    none => true
+  }
+
+  // No earlier file differs in either way, and none at all if there's no difference.
+  claim every file: Size {
+    (has_same_lines(a, b, file) and not pruned_by_just_one(a, b, file))
+      or (result is some(difference) and difference.file() <= file)
+  }
+
+  unequal = first_unequal_line(a.files, b.files)
+  file = min(a.prunings.size, b.prunings.size)
+  if unequal is some(place) and (a.prunings.size == b.prunings.size or place.file <= file) {
+    return :lines(place)
+  }
+
+  if a.prunings.size == b.prunings.size { none } else { :pruning(file, unequal) }
 }

@@ -41,22 +41,26 @@ fn Side.describe(self, place: Place, accepted: [Accepted]) -> Text {
   "  {path} has this, from script {source}:\n    {shown(entry.written.line)}\n"
 }
 
-fn difference(before: Side, after: Side, accepted: [Accepted]) -> Text {
-  old_history = before.audited.history
-  new_history = after.audited.history
-  if compare.first_difference(old_history.files, new_history.files) is some(place) {
-    return "The files first differ in file {place.file + 1}, at line {place.line + 1}.\n"
-      + before.describe(place, accepted)
-      + after.describe(place, accepted)
-  }
+fn lines_differ(before: Side, after: Side, place: Place, accepted: [Accepted]) -> Text {
+  "first differ in file {place.file + 1}, at line {place.line + 1}.\n"
+    + before.describe(place, accepted)
+    + after.describe(place, accepted)
+}
 
-  file = min(old_history.prunings.size, new_history.prunings.size)
-  if old_history.prunings.size == new_history.prunings.size {
-    return "The files don't differ, apart from their names.\n"
-  }
-
+fn one_survives(before: Side, after: Side, file: Size) -> Text {
   path = before.path_of(file) else after.path_of(file) else panic("one of them kept the file")
-  "The same lines were written, but the files first differ in file {file + 1}, which survives only as {path}.\n"
+  "first differ in file {file + 1}, which survives only as {path}.\n"
+}
+
+fn difference(before: Side, after: Side, accepted: [Accepted]) -> Text {
+  match compare.first_difference(before.audited.history, after.audited.history) {
+    none => "The files don't differ, apart from their names.\n"
+    some(:lines(place)) => "The files {lines_differ(before, after, place, accepted)}"
+    some(:pruning(file, none)) =>
+      "The same lines were written, but the files {one_survives(before, after, file)}"
+    some(:pruning(file, some(later))) => "The files {one_survives(before, after, file)}"
+      + "Their lines {lines_differ(before, after, later, accepted)}"
+  }
 }
 
 fn Side.totals(self) -> Text {
