@@ -47,6 +47,14 @@ ln -s ../elsewhere linked/old
 expect_exit 2 "$PROGRAM" script --out linked
 test -z "$(ls elsewhere)"
 
+# Another program may hold the folder's lock for as long as the rehearsal runs.
+if command -v flock > /dev/null; then
+  mkdir locked
+  expect_exit 2 flock locked timeout 30 "$PROGRAM" script --out locked
+  grep -q '^rehearse: "locked/": ' err
+  test -z "$(ls locked)"
+fi
+
 # A report that can't be written is a failure.
 if [ -w /dev/full ]; then
   expect_exit 1 sh -c '"$PROGRAM" script --out full > /dev/full'
