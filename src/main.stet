@@ -15,6 +15,9 @@ import ./report { Side }
 import ./rotation { Policy }
 import ./script { Event }
 
+// A rehearsal holds the lock only to make two folders, but another program may never release it.
+const max_lock_wait = 5s
+
 type FileLimit = Int where it >= 1
 
 // Plays a script of log messages and restarts through the old logger and the new policy, and
@@ -59,7 +62,7 @@ fn read_script(path: Path) -> List<Event> {
 // lock makes sure that only one of two runs at the same time gets them.
 fn make_twin_folders(out: Path) {
   io.make_folders(out)
-  _lock = io.lock("{out}/")
+  _lock = io.lock("{out}/", wait: max_lock_wait)
   names = [old_logger.folder_name, new_logger.folder_name]
   for name in names {
     if io.stat_no_follow("{out}/{name}") is not none { fail io.error("{out}/{name}", :exists) }
