@@ -55,6 +55,17 @@ if command -v flock > /dev/null; then
   test -z "$(ls locked)"
 fi
 
+# A folder whose name can't be passed to the C logger is refused before either folder is made.
+expect_bad_name() {
+  expect_exit 2 "$PROGRAM" script --out "$1"
+  test "$(cat err)" = "rehearse: the --out folder's name has to be UTF-8, with no line break"
+  test ! -e "$1/old"
+  test ! -e "$1/new"
+}
+
+expect_bad_name "$(printf 'caf\351')"
+expect_bad_name "$(printf 'two\nlines')"
+
 # A report that can't be written is a failure.
 if [ -w /dev/full ]; then
   expect_exit 1 sh -c '"$PROGRAM" script --out full > /dev/full'
