@@ -66,6 +66,22 @@ expect_bad_name() {
 expect_bad_name "$(printf 'caf\351')"
 expect_bad_name "$(printf 'two\nlines')"
 
+# With any other character in its name, it gets the same files as a plain name does.
+expect_good_name() {
+  expect_exit 0 "$PROGRAM" script --out "$1" --old-max-bytes 80 --old-backups 1
+  diff -r out "$1"
+}
+
+for byte in $(seq 1 255); do
+  name=$(printf "byte-$byte-\\$(printf %03o "$byte")z")
+  if [ "$byte" = 10 ] || [ "$byte" -ge 128 ]; then
+    expect_bad_name "$name"
+  else
+    expect_good_name "$name"
+  fi
+done
+expect_good_name 'café 日誌'
+
 # A report that can't be written is a failure.
 if [ -w /dev/full ]; then
   expect_exit 1 sh -c '"$PROGRAM" script --out full > /dev/full'
