@@ -34,6 +34,7 @@
   three octal digits.
 - A script has to be UTF-8, and spaces around a message's text are dropped. One bad line refuses the
   whole script before any log is written, though the `--out` folder itself may have been made.
+- The `--out` folder's name has to be UTF-8, with no line break.
 - If another program holds a lock on the `--out` folder, as `flock` does, the rehearsal waits for
   5 seconds and is then refused.
 - An I/O error in either logger fails the rehearsal, with no report. So does a file that outgrows

@@ -49,6 +49,13 @@ fn Options.new_policy(self) -> Policy {
   Policy { max_bytes: @new_max_bytes else @old_max_bytes, keep_bytes, keep_days: @new_keep_days }
 }
 
+// C gets the folder's name as text, and its sandbox doesn't allow a line break in one.
+fn check_out_name(name: system.Setting) {
+  if name.exact_bytes() != name.bytes or name.has('\n') {
+    fail Failure.refused("the --out folder's name has to be UTF-8, with no line break")
+  }
+}
+
 fn read_script(path: Path) -> List<Event> {
   script.parse(io.read(path)) catch e {
     fail Failure.refused(match e {
@@ -97,6 +104,7 @@ fn run(options: Options) {
 
   settings = Settings { max_bytes: options.old_max_bytes, backups: options.old_backups }
   policy = options.new_policy()
+  check_out_name(options.out.setting())
   events = read_script(options.script.path())
   make_twin_folders(options.out.path()) catch e { fail Failure.refused("{e}") }
 
