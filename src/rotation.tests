@@ -60,3 +60,8 @@ test "after a restart, numbers carry on from the newest file" {
   expect rotation.open == LogFile { number: 9, day: january(6), size: 20 }
   expect Rotation.resume([newest, newest]) is none
 }
+
+// This runs out of time if pruning a file costs more for each one that's kept.
+test "a million files are pruned quickly" {
+  expect numbers_pruned(List.filled(1_000_000, (6, Size(100)))).size == 999_998
+}
