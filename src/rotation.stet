@@ -15,20 +15,20 @@ pub data Policy {
 pub data LogFile { number: Int, day: time.Date, size: Size }
 
 pub type Rotation {
-  pub readonly closed: List<LogFile> = [],
+  pub readonly closed: Deque<LogFile> = Deque(),
   pub readonly open: LogFile? = none,
   closed_bytes: Int = 0,
 }
   // The closed files are in order, oldest first, and the open file is newer than all of them.
   claim every j in 0..@closed.size {
-    every i in 0..j { @closed[i].number < @closed[j].number }
+    every i in 0..j { @closed.items()[i].number < @closed.items()[j].number }
   }
-  claim every file in @closed { @open is some(open) and file.number < open.number }
-  claim @closed_bytes == @closed.sum(file => file.size)
+  claim every file in @closed.items() { @open is some(open) and file.number < open.number }
+  claim @closed_bytes == @closed.items().sum(file => file.size)
 
 // Every file, oldest first.
 pub spec fn Rotation.files(self) -> [LogFile] {
-  if @open is some(open) { @closed + [open] } else { @closed }
+  if @open is some(open) { @closed.items() + [open] } else { @closed.items() }
 }
 
 // Carries on with the files that are in the folder, given oldest first. Returns none if they're out
@@ -48,10 +48,10 @@ pub fn Rotation.resume(found: [LogFile]) -> Rotation? {
 
 fn Rotation.start(edit self, file: LogFile) {
   proved require if @open is some(open) { open.number < file.number }
-  claim @closed == old @files() and @open == file
+  claim @closed.items() == old @files() and @open == file
 
   if @open is some(open) {
-    @closed.push(open)
+    @closed.push_back(open)
     @closed_bytes += open.size
   }
 
@@ -72,11 +72,11 @@ pub fn Rotation.place_line(edit self, policy: Policy, day: time.Date, line_size:
   // The whole line goes in one file, of its own day, and no other file changes.
   claim @open is some(open) and open.day == day
   claim if result is none {
-    @closed == old @closed
+    @closed.items() == old @closed.items()
       and old @open is some(was)
       and @open == LogFile { ..was, size: was.size + line_size }
   } else {
-    @closed == old @files() and @open is some(open) and open.size == line_size
+    @closed.items() == old @files() and @open is some(open) and open.size == line_size
   }
 
   // A file passes the limit only if it has just one line, and it isn't closed while a line fits.
@@ -104,15 +104,16 @@ pub fn Rotation.prune_one(edit self, policy: Policy) -> LogFile? {
   // It takes the oldest closed file, and leaves all the others.
   claim @open == old @open
   claim if result is some(pruned) {
-    old @closed == [pruned] + @closed and every file in @files() { pruned.number < file.number }
+    old @closed.items() == [pruned] + @closed.items()
+      and every file in @files() { pruned.number < file.number }
   } else {
-    @closed == old @closed
+    @closed.items() == old @closed.items()
   }
 
   // A file is pruned just when the closed files take too much room, or the oldest is too old.
   claim (result is not none)
-    == old (@closed.sum(file => file.size) > policy.keep_bytes
-      or (@closed.first() is some(oldest)
+    == old (@closed.items().sum(file => file.size) > policy.keep_bytes
+      or (@closed.items().first() is some(oldest)
         and @open is some(open)
         and policy.keep_days is some(days)
         and open.day.day_number() - oldest.day.day_number() > days))
@@ -125,5 +126,5 @@ pub fn Rotation.prune_one(edit self, policy: Policy) -> LogFile? {
   is_too_old = policy.keep_days is some(days) and time.days_between(oldest.day, open.day) > days
   if @closed_bytes <= policy.keep_bytes and not is_too_old { return none }
   @closed_bytes -= oldest.size
-  @closed.remove(0)
+  @closed.pop_front()
 }
