@@ -77,11 +77,12 @@ Both format their lines with legacy/logline.c.
 These are about the new policy's decisions. Carrying them out on the disk is only tested and checked
 on each run, apart from the fourth.
 - Each line is placed whole in one file of its own day. A file passes the size limit only if it has
-  a single line.
+  a single line, and the reason that's given for starting a file is true.
 - Pruning picks the oldest closed file and never the open one. It picks one just when the closed
   files take too much room, or the oldest is too old.
 - Each message is either passed on to be written or counted, exactly once. It's counted only if it
-  repeats the one before on the same day, and a summary carries the message that it counts.
+  repeats the one before on the same day, and a summary carries its run's message, count and last
+  time.
 - The new logger never replaces, renames or shortens a file, and removes only those that pruning
   picked.
 - A restart takes up every file that it finds, and a new file's number is higher than all of theirs.

@@ -17,8 +17,16 @@ spec fn Repeats.pending(self) -> Int {
   if @run is some(run) { run.repeats } else { 0 }
 }
 
+// Whether the record gives the run's message, its count and the time of its last repeat.
+spec fn summarizes(record: Record, run: Run?) -> Bool {
+  run is some(ended)
+    and record.message == ended.message
+    and record.repeats == ended.repeats
+    and record.at == ended.last_at
+}
+
 pub fn Repeats.new() -> Repeats {
-  claim result.pending() == 0
+  claim result.run is none
 
   Repeats {}
 }
@@ -26,9 +34,7 @@ pub fn Repeats.new() -> Repeats {
 // Ends the run, and returns its summary if it needs one.
 pub fn Repeats.finish(edit self) -> List<Record> {
   claim messages_in(result) == old @pending() and @run is none
-  claim every record in result {
-    old @run is some(run) and record.message == run.message and record.repeats == run.repeats
-  }
+  claim every record in result { summarizes(record, old @run) }
 
   run = @run.take() else return []
   if run.repeats == 0 { return [] }
@@ -48,10 +54,9 @@ pub fn Repeats.accept(edit self, at: Moment, message: Message) -> List<Record> {
   claim result.is_empty() or result.last() == Record { at, message }
   claim @run is some(run) and run.message == message and run.last_at == at
 
-  // A summary names the message that it counts.
-  claim every record in result {
-    record.repeats is none or (old @run is some(run) and record.message == run.message)
-  }
+  // A count is never passed on to another message. It's written first, as its own run's summary.
+  claim result.is_empty() or @pending() == 0
+  claim every index in 0..result.size - 1 { summarizes(result[index], old @run) }
 
   if edit @run is some(run) and run.message == message and time.date(run.last_at) == time.date(at) {
     run.repeats += 1

@@ -84,6 +84,11 @@ pub fn Rotation.place_line(edit self, policy: Policy, day: time.Date, line_size:
   claim (result is none)
     == (old @open is some(was) and was.day == day and was.size + line_size <= policy.max_bytes)
 
+  // The reason that's given is true, and a change of day comes before the size.
+  claim (result is :first_line) == (old @open is none)
+  claim (result is :day) == (old @open is some(was) and was.day != day)
+  claim result is not :restart
+
   // A new file never has the number of one that's there.
   claim if result is not none {
     every file in old @files() { @open is some(open) and file.number < open.number }
