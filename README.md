@@ -101,8 +101,8 @@ audit below checks against its folder. Putting their answers into words is only 
   pruned, and the first line that's said to differ is the first that does. Each is found if there is
   one.
 
-Neither logger is started unless making the two folders has succeeded. That this refuses the folders
-of an earlier rehearsal is only tested.
+Neither logger is started unless this run found that `old` and `new` were both missing. That two runs
+at the same time can't both find that is only tested.
 
 ## What's checked on each run
 Nothing is proved about the C code, which runs in a sandbox that can write only below `--out`. Each

@@ -65,17 +65,29 @@ fn read_script(path: Path) -> List<Event> {
   }
 }
 
+fn subfolder(out: Path, name: Str) -> Path { "{out}/{name}" }
+
+fn check_missing(path: Path) {
+  if io.stat_no_follow(path) is not none { fail io.error(path, :exists) }
+}
+
 // Makes the two folders, which have to be new, because the loggers would prune what's in them. The
 // lock makes sure that only one of two runs at the same time gets them.
 fn make_twin_folders(out: Path) {
-  io.make_folders(out)
-  _lock = io.lock("{out}/", wait: max_lock_wait)
-  names = [old_logger.folder_name, new_logger.folder_name]
-  for name in names {
-    if io.stat_no_follow("{out}/{name}") is not none { fail io.error("{out}/{name}", :exists) }
+  claim before io.stat_no_follow(_) { io.lock returned _ }
+  claim if succeeds {
+    io.stat_no_follow(subfolder(out, old_logger.folder_name)) returned none
+      and io.stat_no_follow(subfolder(out, new_logger.folder_name)) returned none
   }
 
-  for name in names { io.make_folders("{out}/{name}") }
+  io.make_folders(out)
+  _lock = io.lock("{out}/", wait: max_lock_wait)
+  old_path = subfolder(out, old_logger.folder_name)
+  new_path = subfolder(out, new_logger.folder_name)
+  check_missing(old_path)
+  check_missing(new_path)
+  io.make_folders(old_path)
+  io.make_folders(new_path)
 }
 
 fn rehearse_old(
@@ -90,7 +102,7 @@ fn rehearse_old(
 }
 
 fn rehearse_new(out: Path, policy: Policy, events: [Event], accepted: [audit.Accepted]) -> Side {
-  folder = io.Folder.open_to_edit("{out}/{new_logger.folder_name}")
+  folder = io.Folder.open_to_edit(subfolder(out, new_logger.folder_name))
   history = new_logger.replay(folder, policy, events)
   audited =
     audit.check(history, new_logger.terms(policy), accepted, new_logger.stored_files(folder))
