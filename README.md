@@ -114,9 +114,11 @@ logger says what it wrote and pruned, and there's no report unless both pass an 
   within them. No file is empty.
 - Its folder holds exactly its newest files, byte for byte, and so only whole lines.
 
-Two parts of the audit are proved: that a record which passes has the script's lines and counts, and
-that pruning is judged rightly, given each file's size and day. Finding those, reading a summary's
-text and comparing the folder are only tested. The audit takes the logger's word for when it pruned.
+It's proved that a record which passes has the script's lines and counts, that its pruning was judged
+rightly, given each file's size and day, and that the files which were read back equal its newest
+ones. Finding those sizes and days, reading a summary's text, reading the folder and joining a
+file's lines are only tested, and so is that a good record passes. The audit takes the logger's word
+for when it pruned.
 
 ## What's only tested
 - Reading the script and the options, and the line format.

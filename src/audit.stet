@@ -99,6 +99,12 @@ fn check_pruning(history: History, limits: Limits) {
   }
 }
 
+spec fn holds_kept_files(history: History, stored: [StoredFile]) -> Bool {
+  history.prunings.size + stored.size == history.files.size and every index, file in stored {
+    file.contents == history.files[history.prunings.size + index].contents().bytes
+  }
+}
+
 // A history holds whole lines, so this also finds a line that's split between files.
 fn check_folder(history: History, stored: [StoredFile]) {
   kept = history.kept_files()
@@ -116,6 +122,18 @@ pub fn check(
   stored: [StoredFile],
 ) -> Audited {
   claim if succeeds { accounts_for(result.history, accepted) }
+  claim if succeeds {
+    result.history == old history and result.summaries == terms.summaries
+  }
+
+  // Nothing passes unless its pruning was found to be within its limits, and its folder compared.
+  claim if succeeds {
+    any retention.judge(limits, _, prunings) returned verdict {
+      limits == terms.limits and prunings == result.history.prunings and verdict is :within_limits
+    }
+  }
+
+  claim if succeeds { holds_kept_files(result.history, stored) }
 
   if history.message_count != accepted.size { fail Violation.wrong_count }
   for file in history.files {
