@@ -124,8 +124,7 @@ for when it pruned.
 - Reading the script and the options, and the line format.
 - The files' names, when the old logger rotates, and how it dates a count. Generated scripts compare
   each logger's folder with a plain model (src/models.tests).
-- The report's wording. Generated scripts and options compare its first difference, its totals, its
-  files and its lost lines with what can be read in the folders. Only fixed cases cover the table's
-  reasons and script lines.
+- The report's wording. Generated scripts and options compare each of its sections with the models,
+  and with what can be read in the folders.
 - What the command says after an I/O error in either logger, and that it leaves an earlier or a
   simultaneous rehearsal alone.

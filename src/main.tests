@@ -1,5 +1,6 @@
 // These tests run the real main on a simulated machine, with the real C code.
 import server/scenarios { CommandResult, main_host, read_file, run_command, start_command }
+import ./changes { Cause }
 import ./line_format { LineFormat }
 import ./models
 import ./old_logger { OldLogger }
@@ -256,9 +257,11 @@ data Reading {
   messages: List<Text> = [],  // the level and text of each, if those can be told
 }
 
-fn read_back(folder: Folder) -> Reading {
+fn read_back(folder: Folder) -> Reading { read_lines(folder.flat_map(file => file.1.lines())) }
+
+fn read_lines(lines: [Str]) -> Reading {
   var reading = Reading {}
-  for line in folder.map(file => copy file.1).join("").lines() {
+  for line in lines {
     words = line.words().list()
     match words[2..] {
       ["REPEAT", digits, ..] => {
@@ -288,29 +291,17 @@ fn count_of(logged: [Logged]) -> Text {
   if logged.is_empty() { "none" } else { logged.size.with_noun("message", "messages") }
 }
 
-fn expect_totals(section: Str, name: Str, written: Folder, kept: Folder, logged: [Logged]) {
-  all = read_back(written)
-  readable = read_back(kept).messages
+// What a model says that a logger wrote and pruned, and the files that are really left.
+data Twin { name: Text, written: List<(Cause, Text)>, prunings: List<Int>, kept: Folder }
+
+fn Twin.expect_totals(self, section: Str, logged: [Logged]) {
+  all = read_lines(@written.flat_map(file => file.1.lines()))
+  readable = read_back(@kept).messages
   expect readable
     == logged.last_items(readable.size).map(each => each.line.words().list()[2..].join(" "))
   expect section.lines()[0]
-    == "{name}: {all.in_full} written in full + {all.repeats} counted as repeats"
+    == "{@name}: {all.in_full} written in full + {all.repeats} counted as repeats"
       + " = {logged.size.with_noun("message", "messages")}; {readable.size} kept, {logged.size - readable.size} lost"
-}
-
-fn expect_file_table(section: Str, name: Str, written: Folder, kept: Folder) {
-  rows = section.lines().last_items(max(section.lines().size - 2, 0))
-  expect rows.size == written.size
-  for index, row in rows {
-    cells = row.split_text("  ").map(cell => cell.trim()).filter(cell => not cell.is_empty())
-    contents = written[index].1
-    expect cells[2] == "{contents.count("\n")}" and cells[3] == "{contents.size}"
-    if kept.get(index - (written.size - kept.size)) is some(file) {
-      expect cells[5] == "{name}/{file.0}"
-    } else {
-      expect cells[5].starts_with("pruned at ")
-    }
-  }
 }
 
 // Lists the messages that can be read in the other folder, and not in this one.
@@ -341,9 +332,6 @@ fn lost_by_both(logged: [Logged]) -> Text {
   "Lost by both: {count_of(lost)}{source}\n"
 }
 
-// Every file that a logger wrote, and those of them that are left.
-data Twin { name: Text, written: Folder, kept: Folder }
-
 fn Twin.path_of(self, file: Int) -> Text? {
   (name, _) = try @kept.get(file - (@written.size - @kept.size))
   "{@name}/{name}"
@@ -355,8 +343,8 @@ fn Twin.lines_of(self, file: Int) -> List<Str> {
 
 // How many messages come before that line of that file.
 fn Twin.messages_before(self, file: Int, line: Int) -> Int {
-  start = @lines_of(file)[..line].join("\n")
-  reading = read_back(@written[..file] + [("", start)])
+  reading =
+    read_lines(@written[..file].flat_map(earlier => earlier.1.lines()) + @lines_of(file)[..line])
   reading.in_full + reading.repeats
 }
 
@@ -393,6 +381,40 @@ fn first_difference(a: Twin, b: Twin, logged: [Logged]) -> Text {
     + "{a.describe(file, line, logged)}\n{b.describe(file, line, logged)}"
 }
 
+table reason(cause: Cause) -> Str {
+  :first_line => "first line"
+  :size       => "size limit"
+  :day        => "day change"
+  :restart    => "restart"
+}
+
+// A message is written at its own line of the script, and a count by whatever follows its repeats.
+fn Twin.started_at(self, file: Int, events: [Event], logged: [Logged]) -> Text {
+  last = logged[@messages_before(file, 1) - 1].number
+  if read_lines(@lines_of(file)[..1]).repeats == 0 { return "script line {last}" }
+  next = events.first_where(event => event.line_number > last) else return "the script's end"
+  "script line {next.line_number}"
+}
+
+fn Twin.expect_file_table(self, section: Str, events: [Event], logged: [Logged]) {
+  rows = section.lines().last_items(max(section.lines().size - 2, 0))
+  expect rows.size == @written.size
+  for file, row in rows {
+    (cause, contents) = @written[file]
+    now: Text = if @prunings.get(file) is some(open) {
+      "pruned at {@started_at(open, events, logged)} ({reason(@written[open].0)})"
+    } else {
+      @path_of(file) else "missing"
+    }
+
+    line_count = contents.count("\n")
+    source = script_lines(logged[@messages_before(file, 0)..@messages_before(file, line_count)])
+    cells = row.split_text("  ").map(cell => cell.trim()).filter(cell => not cell.is_empty())
+    expect cells.join("|")
+      == "{file + 1}|{reason(cause)}|{line_count}|{contents.size}|{source}|{now}"
+  }
+}
+
 // Checks the folders against the models, and the report against what can be read in the folders.
 fn expect_true_report(source: Str, options: Str, settings: Settings, policy: Policy) {
   events = script.parse(source)
@@ -404,8 +426,6 @@ fn expect_true_report(source: Str, options: Str, settings: Settings, policy: Pol
     }
   })
 
-  old_written = models.old_folder(Settings { ..settings, backups: events.size }, events)
-  new_written = models.new_folder(Policy { ..policy, keep_bytes: 1 << 48, keep_days: none }, events)
   with_script(source, () => {
     outcome = run_command("script --out out {options}")
     expect outcome.exit_code == 0 and outcome.stderr == ""
@@ -416,13 +436,26 @@ fn expect_true_report(source: Str, options: Str, settings: Settings, policy: Pol
     expect sections.size == 5
     expect sections[0]
       == "Rehearsed {logged.size.with_noun("message", "messages")} and {(events.size - logged.size).with_noun("restart", "restarts")}."
-    old_twin = Twin { name: "old", written: old_written, kept: old_folder() }
-    new_twin = Twin { name: "new", written: new_written, kept: new_folder() }
+
+    old_twin = Twin {
+      name: "old",
+      written: models.old_files(settings, events),
+      prunings: models.old_prunings(settings, events),
+      kept: old_folder(),
+    }
+
+    new_twin = Twin {
+      name: "new",
+      written: models.new_files(policy, events),
+      prunings: models.new_prunings(policy, events),
+      kept: new_folder(),
+    }
+
     expect sections[1] == first_difference(old_twin, new_twin, logged)
-    expect_totals(sections[2], "old", old_written, old_folder(), logged)
-    expect_totals(sections[3], "new", new_written, new_folder(), logged)
-    expect_file_table(sections[2], "old", old_written, old_folder())
-    expect_file_table(sections[3], "new", new_written, new_folder())
+    old_twin.expect_totals(sections[2], logged)
+    new_twin.expect_totals(sections[3], logged)
+    old_twin.expect_file_table(sections[2], events, logged)
+    new_twin.expect_file_table(sections[3], events, logged)
     expect sections[4]
       == lost_by_both(logged)
         + lost_alone("the old logger", old_folder(), new_folder(), logged)

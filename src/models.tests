@@ -63,6 +63,12 @@ pub fn old_files(settings: Settings, events: [Event]) -> List<(Cause, Text)> {
   files
 }
 
+// For each file that the old logger prunes, returns the position of the one that pushes it out.
+pub fn old_prunings(settings: Settings, events: [Event]) -> List<Int> {
+  pruned = max(old_files(settings, events).size - settings.backups - 1, 0)
+  List.filled_by(pruned, file => file + settings.backups + 1)
+}
+
 // Returns the name and contents of each file that the old logger leaves, oldest first.
 pub fn old_folder(settings: Settings, events: [Event]) -> List<(Text, Text)> {
   files = old_files(settings, events)
@@ -97,26 +103,47 @@ fn new_lines(events: [Event]) -> List<Text> {
   lines
 }
 
-// Returns the name and contents of each file that the new policy leaves, oldest first.
-pub fn new_folder(policy: Policy, events: [Event]) -> List<(Text, Text)> {
-  var files = List<(Text, Text)>(), started = 0
+// Returns why the new policy starts each file and what it writes there, even if it's later pruned.
+pub fn new_files(policy: Policy, events: [Event]) -> List<(Cause, Text)> {
+  var files = List<(Cause, Text)>()
   for line in new_lines(events) {
-    fits = files.last() is some((_, open))
-      and day_of(open) == day_of(line)
-      and open.size + line.size <= policy.max_bytes
-    if not fits {
-      started += 1
-      files.push(("app-{started.zero_pad(6)}-{day_of(line)}.log", ""))
+    cause: Cause? = match files.last() {
+      none => :first_line
+      some((_, open)) if day_of(open) != day_of(line) => :day
+      some((_, open)) if open.size + line.size > policy.max_bytes => :size
+      else => none
     }
 
+    if cause is some(reason) { files.push((reason, "")) }
     files[files.size - 1].1.add(line)
-    while files.size > 1 {
-      age = time.days_between(day_of(files[0].1), day_of(line))
-      closed_bytes = files[..files.size - 1].sum(file => file.1.size)
-      if closed_bytes <= policy.keep_bytes and age <= (policy.keep_days else age) { break }
-      _ = files.remove(0)
-    }
   }
 
   files
+}
+
+// For each file that the new policy prunes, returns the position of the one that pushes it out.
+pub fn new_prunings(policy: Policy, events: [Event]) -> List<Int> {
+  files = new_files(policy, events)
+  var prunings = List<Int>()
+  for open in 0..files.size {
+    while prunings.size < open {
+      closed = files[prunings.size..open]
+      age = time.days_between(day_of(closed[0].1), day_of(files[open].1))
+      closed_bytes = closed.sum(file => file.1.size)
+      if closed_bytes <= policy.keep_bytes and age <= (policy.keep_days else age) { break }
+      prunings.push(open)
+    }
+  }
+
+  prunings
+}
+
+// Returns the name and contents of each file that the new policy leaves, oldest first.
+pub fn new_folder(policy: Policy, events: [Event]) -> List<(Text, Text)> {
+  files = new_files(policy, events)
+  pruned = new_prunings(policy, events).size
+  List.filled_by(files.size - pruned, index => {
+    contents = files[pruned + index].1
+    ("app-{(pruned + index + 1).zero_pad(6)}-{day_of(contents)}.log", copy contents)
+  })
 }
