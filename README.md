@@ -118,7 +118,7 @@ It's proved that a record which passes has the script's lines and counts, that i
 rightly, given each file's size and day, and that the files which were read back equal its newest
 ones. Finding those sizes and days, reading a summary's text, reading the folder and joining a
 file's lines are only tested, and so is that a good record passes. The audit takes the logger's word
-for when it pruned.
+for when it pruned, which a test compares with the old logger's folder after every call.
 
 ## What's only tested
 - Reading the script and the options, and the line format.

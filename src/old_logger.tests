@@ -89,6 +89,31 @@ test "any script leaves the files that the model does, and passes the audit" (
   expect_as_modeled(Settings { max_bytes, backups }, samples.events(moves))
 }
 
+// The audit sees the folder only at the end, so it can't check this.
+test "files are started and pruned in the very call that says so" (
+  moves: List<samples.Move>,
+  max_bytes: samples.FileLimit,
+  backups: Backups,
+) {
+  out = grants.writable("out")
+  settings = Settings { max_bytes, backups }
+  var history = History.new(), logger = Logger.open(out, folder_name, settings)
+  for event in samples.events(moves) {
+    if event.action is :log(message) {
+      history.record(:end, logger.write(event.at, message.level.label, message.text))
+    } else {
+      history.record(:end, logger.close(event.at))
+      logger = Logger.open(out, folder_name, settings)
+    }
+
+    // The open file's last lines may still be in C's buffer.
+    stored = files_in(out)
+    kept = history.kept_files()
+    expect stored.size == kept.size
+    for index in 0..kept.size - 1 { expect stored[index].1 == kept[index].contents() }
+  }
+}
+
 test "a file that's exactly at the limit is closed, and one that's a byte short isn't" {
   events = samples.events(
     [samples.Happening.short, :other_text, :short].map(happening => samples.Move {
