@@ -7,6 +7,17 @@
 - **Do the rules bind the old logger too?** We assume so. It keeps all of them, and differs from the
   new policy only in when it rotates, how it reports repeats and how much it prunes.
 - **Which messages are "accepted"?** SPEC.md names no filter, so every message in a valid script is.
+- **Is the "oldest" file the one that was started first, or the one with the earliest date?** They
+  differ only if the clock goes backward, and we take the first. So one file that's dated in the
+  future holds up all pruning by age until it's pruned for room, and the files behind it outlive
+  `--new-keep-days`. Going by the date would prune those, but leave a gap in the middle of the logs.
+- **Should one wrong date be able to prune everything?** With `--new-keep-days`, a clock that jumps
+  far ahead makes every closed file too old, and the report shows them as lost. The policy could
+  instead always keep some number of files.
+- **May a script be one of the old logger's own files?** One is accepted, but a line such as
+  `last message repeated 2 times` is then one message, and not two more of the one before. The
+  report counts it so, though a reader of the old logger's files couldn't tell it from a count. The
+  script could instead expand such lines, or refuse them.
 
 ## Rules that must always hold
 1. A line is never split between files.
@@ -21,19 +32,17 @@
 ## Other rules
 - A message is lost if its file was pruned, or if all that's left is an old-style count whose
   message was pruned. A repeat whose count and text both survive is kept, though its own time isn't.
-- A message that reads like a count, such as `last message repeated 2 times`, is one message in the
-  report, though a reader of the old logger's files couldn't tell it from a count.
 - A repeat has the same level and text as the message before it. A restart ends a run of repeats.
-- The clock may go backward. Any change of day starts a file, and "oldest" means started first. So a
-  file that's dated in the future holds up pruning by age, until it's pruned for room.
-- A clock that jumps far ahead makes every closed file too old for `--new-keep-days`.
+- The clock may go backward, and any change of day starts a file.
 - Files are started and pruned only when a line is written, so none is ever empty.
 - The two folders' files are paired in the order that they were started. Pruned files are compared
   too, and names aren't. Two files differ if their lines do, or if just one of them was pruned.
-- A line is never shortened or refused for its length. Control characters are written as `#` and
-  three octal digits.
-- A script has to be UTF-8, and spaces around a message's text are dropped. One bad line refuses the
-  whole script before any log is written, though the `--out` folder itself may have been made.
+- A line is never shortened or refused for its length. ASCII's control characters are written as `#`
+  and three octal digits. Others go into the files as they are, and the report shows them and
+  direction marks as U+FFFD.
+- A script has to be UTF-8, and spaces and tabs around a message's text are dropped. One bad line
+  refuses the whole script before any log is written.
+- The `--out` folder itself may be made even if the rehearsal is refused.
 - The `--out` folder's name has to be UTF-8, with no line break.
 - If another program holds a lock on the `--out` folder, as `flock` does, the rehearsal waits for
   5 seconds and is then refused.

@@ -57,9 +57,13 @@ DEBUG, INFO, WARN and ERROR. Blank lines, and lines that begin with `#`, are ski
 | `--new-keep-days N` | How many days before the open file's a closed file may be from | no limit |
 
 It exits with 0 after a report, whatever was lost, with 2 if it refuses the options, the script or
-the folder, and with 1 if the rehearsal fails. The script is held in memory: two million messages
-(100 MB) took 20 seconds and 800 MB. The old logger renames every backup at each rotation, so
-thousands of backups make it slow.
+the folder, and with 1 if the rehearsal fails. A pipe that's closed early gives 141, and C code that
+crashes or can't be called gives 101.
+
+The script is held in memory: two million messages (100 MB) took 20 seconds and 800 MB. Thousands of
+kept files make both loggers slow. The old one renames every backup at each rotation, so keeping
+4,000 took 80 seconds. The new one looks at every file at each restart, so 4,000 days with a restart
+in each took 8 seconds.
 
 ## The two loggers
 Both format their lines with legacy/logline.c.
@@ -74,12 +78,12 @@ Both format their lines with legacy/logline.c.
 | Pruning | By the number of closed files | By their total size, and their age |
 
 ## What's proved
-These are about the new policy's decisions. Carrying them out on the disk is only tested and checked
-on each run, apart from the fourth.
+These are about the new policy's decisions. Carrying them out on the disk is only tested, apart from
+the fourth and what the audit below checks.
 - Each line is placed whole in one file of its own day. A file passes the size limit only if it has
   a single line, and the reason that's given for starting a file is true.
 - Pruning picks the oldest closed file and never the open one. It picks one just when the closed
-  files take too much room, or the oldest is too old.
+  files take too much room, or the oldest is too old, and takes no longer however many there are.
 - Each message is either passed on to be written or counted, exactly once. It's counted only if it
   repeats the one before on the same day, and a summary carries its run's message, count and last
   time.
@@ -94,15 +98,16 @@ audit below checks against its folder. Putting their answers into words is only 
 - A message is called lost just when no kept line stands for it, or only a count that has no text
   and no full line kept before it.
 - If the record has passed the audit, a message that isn't called lost has its level and text in
-  some kept line.
+  some kept line. That counts a `REPEAT` line as giving them, which is checked on each run.
 - Each lost message is put under just one of "both", "only old" and "only new", the right one, and
   no other message is.
 - The first file that's said to differ is the first whose lines differ or that just one logger
   pruned, and the first line that's said to differ is the first that does. Each is found if there is
   one.
 
-Neither logger is started unless this run found that `old` and `new` were both missing. That two runs
-at the same time can't both find that is only tested.
+Neither logger is started unless this run found that `old` and `new` were both missing. That those
+are the folders which the loggers get, and that two runs at the same time can't both find them
+missing, are only tested.
 
 ## What's checked on each run
 Nothing is proved about the C code, which runs in a sandbox that can write only below `--out`. Each
@@ -110,20 +115,23 @@ logger says what it wrote and pruned, and there's no report unless both pass an 
 - Its lines and repeat counts, including the pruned ones, match the script's messages in order.
 - Each summary's own text gives the number of repeats that it stands for, and their level. The new
   policy's also gives their text, and the time of the last.
-- Each file that it pruned had to go at that time, by its limits, and the files that are left are
-  within them. No file is empty.
+- Each file that it pruned had to go at that time, by its limits, and at the end no more has to go.
+  Only the oldest file's age counts, as NOTES.md explains. No file is empty.
 - Its folder holds exactly its newest files, byte for byte, and so only whole lines.
 
-It's proved that a record which passes has the script's lines and counts, that its pruning was judged
-rightly, given each file's size and day, and that the files which were read back equal its newest
-ones. Finding those sizes and days, reading a summary's text, reading the folder and joining a
-file's lines are only tested, and so is that a good record passes. The audit takes the logger's word
-for when it pruned, which a test compares with the old logger's folder after every call.
+The audit doesn't check when a logger rotates, so it would pass a file that's too large or spans two
+days.
+
+It's proved that a record which passes has the script's lines and counts, that its pruning was
+judged rightly, given each file's size and day, and that the files which were read back equal its
+newest ones. Finding those sizes and days, reading a summary's text, reading the folder and joining
+a file's lines are only tested, and so is that a good record passes. The audit takes the logger's
+word for when it pruned, which a test compares with the old logger's folder after every call.
 
 ## What's only tested
 - Reading the script and the options, and the line format.
-- The files' names, when the old logger rotates, and how it dates a count. Generated scripts compare
-  each logger's folder with a plain model (src/models.tests).
+- The files' names, when each logger really rotates, and how the old one dates a count. Generated
+  scripts compare each logger's folder with a plain model (src/models.tests).
 - The report's wording. Generated scripts and options compare each of its sections with the models,
   and with what can be read in the folders.
 - What the command says after an I/O error in either logger, and that it leaves an earlier or a
