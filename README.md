@@ -83,7 +83,7 @@ the fourth and what the audit below checks.
 - Each line is placed whole in one file of its own day. A file passes the size limit only if it has
   a single line, and the reason that's given for starting a file is true.
 - Pruning picks the oldest closed file and never the open one. It picks one just when the closed
-  files take too much room, or the oldest is too old, and takes no longer however many there are.
+  files take too much room, or the oldest is too old.
 - Each message is either passed on to be written or counted, exactly once. It's counted only if it
   repeats the one before on the same day, and a summary carries its run's message, count and last
   time.
@@ -134,5 +134,6 @@ word for when it pruned, which a test compares with the old logger's folder afte
   scripts compare each logger's folder with a plain model (src/models.tests).
 - The report's wording. Generated scripts and options compare each of its sections with the models,
   and with what can be read in the folders.
+- That picking a file to prune stays quick, even among a million.
 - What the command says after an I/O error in either logger, and that it leaves an earlier or a
   simultaneous rehearsal alone.

@@ -2,7 +2,6 @@
 //
 // Files are numbered in the order that they were started, and never renamed. "Oldest" goes by that
 // number and not by the day, since the clock can be set back.
-import cost
 import time
 import ./changes { Cause }
 
@@ -122,9 +121,6 @@ pub fn Rotation.prune_one(edit self, policy: Policy) -> LogFile? {
         and @open is some(open)
         and policy.keep_days is some(days)
         and open.day.day_number() - oldest.day.day_number() > days))
-
-  // It takes no longer however many files are kept.
-  claim cost.steps() <= 10
 
   oldest = try @closed.first()
   open = try @open
