@@ -1,25 +1,12 @@
 # Notes
 
 ## Open questions
-- **Can a restart be a crash?** SPEC.md wants every accepted message accounted for, which a count
-  kept in memory can't promise after a crash. So a restart is a clean stop and a new start: each
-  logger writes its pending count, and then forgets all that it knew.
-- **Do the rules bind the old logger too?** We assume so. It keeps all of them, and differs from the
-  new policy only in when it rotates, how it reports repeats and how much it prunes.
-- **Which messages are "accepted"?** SPEC.md names no filter, so every message in a valid script is.
-- **Is the "oldest" file the one that was started first, or the one with the earliest date?** They
-  differ only if the clock goes backward, and we take the first. So one file that's dated in the
-  future holds up all pruning by age until it's pruned for room, and the files behind it outlive
-  `--new-keep-days`. Going by the date would prune those, but leave a gap in the middle of the logs.
-- **Should one wrong date be able to prune everything?** With `--new-keep-days`, a clock that jumps
-  far ahead makes every closed file too old, and the report shows them as lost. The policy could
-  instead always keep some number of files.
-- **May a script be one of the old logger's own files?** One is accepted, but a line such as
-  `last message repeated 2 times` is then one message, and not two more of the one before. The
-  report counts it so, though a reader of the old logger's files couldn't tell it from a count. The
-  script could instead expand such lines, or refuse them.
+None.
 
 ## Rules that must always hold
+They bind the old logger too. It differs from the new policy only in when it rotates, how it reports
+repeats and how much it prunes.
+
 1. A line is never split between files.
 2. Pruning always takes the oldest closed file first, and never the file that's being written.
 3. Before pruning, written lines plus repeat counts account for every accepted message.
@@ -28,10 +15,31 @@
 5. Both loggers get the same messages at the same times, and format a message in the same way.
 6. The report describes the files that are really in the two folders.
 7. A rehearsal never changes the files of an earlier one.
+8. PASS means that after every script line, and at the end, the new policy still had every protected
+   message that the old logger had.
+9. A rerun with the suggested limits passes. With one byte less, or one day less, it fails.
+10. `--protect` never changes what's in the two folders.
 
 ## Other rules
+- A restart is a clean stop and a new start. Each logger writes its pending count, and then forgets
+  all that it knew.
+- Every message in a valid script is accepted.
+- A script line that looks like a count, such as `last message repeated 2 times`, is one message.
+- The oldest file is the one that was started first, whatever its date. So one that's dated in the
+  future holds up all pruning by age until it's pruned for room.
+- With `--new-keep-days`, one far-future date may prune every closed file.
 - A message is lost if its file was pruned, or if all that's left is an old-style count whose
   message was pruned. A repeat whose count and text both survive is kept, though its own time isn't.
+- A logger loses a message at the script line at which it prunes that message's file, or at the
+  script's end, which comes after the last line, or never. A repeat under an old-style count is lost
+  as soon as the file with its text is pruned. Each repeat is a message of its own.
+- A message is lost early if the new policy loses it strictly sooner than the old logger.
+- `--protect LEVEL` protects the messages at LEVEL or above, in the order DEBUG, INFO, WARN, ERROR.
+  Any other value, even `warn`, is refused before any log is written. The run fails, with exit
+  code 3, just when a protected message is lost early.
+- The suggested bytes are the fewest that pass with no limit on days, and the days are the fewest
+  that pass with those bytes. Both may be 0. They go by the run's file sizes and old backups, and
+  not by its two keep limits. Finding them writes no files, and doesn't make a run much slower.
 - A repeat has the same level and text as the message before it. A restart ends a run of repeats.
 - The clock may go backward, and any change of day starts a file.
 - Files are started and pruned only when a line is written, so none is ever empty.
