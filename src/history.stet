@@ -4,6 +4,16 @@ import ./changes { Cause, Change, Written }
 // The point in the script at which something happened.
 pub type Step = line(Int) | end
 
+// The end comes after every line. `other` is none for something that never happens.
+pub fn Step.is_before(self, other: Step?) -> Bool {
+  match (self, other) {
+    (_, none) => true
+    (:line(number), some(:line(other_number))) => number < other_number
+    (:line(_), some(:end)) => true
+    (:end, some(_)) => false
+  }
+}
+
 // Messages are numbered from 0, in the order that they were accepted. An entry stands for those in
 // `first_message..end_message`.
 pub data Entry { written: Written, first_message: Size, end_message: Size }
@@ -43,6 +53,7 @@ pub type History {
   pub readonly files: List<LogFile> = [],
   pub readonly prunings: List<Pruning> = [],
   pub readonly message_count: Size = 0,
+  pub readonly now: Step = :line(0),
 }
   // The open file is never among the pruned ones.
   claim @prunings.is_empty() or @prunings.size < @files.size
@@ -54,6 +65,12 @@ pub type History {
   }
   claim every j in 0..@files.size {
     every i in 0..j { @files[i].end_message <= @files[j].first_message }
+  }
+
+  // The prunings are in the script's order.
+  claim every pruning in @prunings { not @now.is_before(pruning.step) }
+  claim every j in 0..@prunings.size {
+    every i in 0..j { not @prunings[j].step.is_before(@prunings[i].step) }
   }
 
 // The ways in which a logger can break the rules.
@@ -73,12 +90,15 @@ pub table Violation | message: Str {
 pub fn History.new() -> History { History {} }
 
 pub fn History.record(edit self, step: Step, changes: [Change]) {
+  require not step.is_before(@now)
+
+  @now = step
   for change in changes {
     match change {
       :started(cause) =>
         @files.push(LogFile { cause, first_message: @message_count, end_message: @message_count })
       :wrote(written) => @add_line(written)
-      :pruned => @prune(step)
+      :pruned => @prune()
     }
   }
 }
@@ -97,9 +117,9 @@ fn History.add_line(edit self, written: Written) {
   @message_count = open.end_message
 }
 
-fn History.prune(edit self, step: Step) {
+fn History.prune(edit self) {
   if @prunings.size + 1 >= @files.size { fail Violation.pruned_open_file }
-  @prunings.push(Pruning { step, open_file: @files.size - 1 })
+  @prunings.push(Pruning { step: @now, open_file: @files.size - 1 })
 }
 
 pub fn History.kept_files(self) -> [LogFile] { @files[@prunings.size..] }

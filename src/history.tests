@@ -27,3 +27,9 @@ test "changes that can't have happened are refused" {
   expect history.record(:end, [:started(:first_line), line(), :pruned]) fails :pruned_open_file
   expect history.record(:end, [line(Int.max_value())]) fails :wrong_count
 }
+
+test "the lines come in order, then the end, and then what never happens" {
+  order: List<Step> = [:line(9), :line(10), :end]
+  (a, b) = (each(0..3), each(0..4))
+  expect order[a].is_before(order.get(b)) == (a < b)
+}

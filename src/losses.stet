@@ -1,7 +1,7 @@
-// Works out which messages can no longer be read in a logger's folder.
+// Works out which messages can no longer be read in a logger's folder, and since when.
 import ./audit { Accepted, Audited }
 import ./changes { Summaries }
-import ./history { Entry, History }
+import ./history { Entry, History, Step }
 import ./script { Message }
 
 // Whether the line gives its message's text, and not just a count.
@@ -9,24 +9,36 @@ spec fn has_text(entry: Entry, summaries: Summaries) -> Bool {
   entry.written.repeats is none or summaries is :count_and_message
 }
 
-// Whether a line that's kept stands for the message.
-spec fn is_counted(history: History, message: Int) -> Bool {
-  any file in history.prunings.size..history.files.size {
+// Whether a line that's kept stands for the message, once the first `gone` files are pruned.
+spec fn is_counted(history: History, gone: Size, message: Int) -> Bool {
+  any file in gone..history.files.size {
     any entry in history.files[file].entries { entry.stands_for(message) }
   }
 }
 
 // Whether that line, or a kept line before it, gives a text.
-spec fn follows_text(history: History, summaries: Summaries, message: Int) -> Bool {
-  any file in history.prunings.size..history.files.size {
+spec fn follows_text(history: History, summaries: Summaries, gone: Size, message: Int) -> Bool {
+  any file in gone..history.files.size {
     any entry in history.files[file].entries {
       has_text(entry, summaries) and entry.first_message <= message
     }
   }
 }
 
+spec fn is_lost_without(history: History, summaries: Summaries, gone: Size, message: Int) -> Bool {
+  not is_counted(history, gone, message) or not follows_text(history, summaries, gone, message)
+}
+
+// Whether it's lost once the script has ended.
 pub spec fn is_lost(history: History, summaries: Summaries, message: Int) -> Bool {
-  not is_counted(history, message) or not follows_text(history, summaries, message)
+  is_lost_without(history, summaries, history.prunings.size, message)
+}
+
+// Whether a pruning at this step, or an earlier one, has left the message lost.
+pub spec fn is_lost_by(history: History, summaries: Summaries, step: Step, message: Int) -> Bool {
+  any index, pruning in history.prunings {
+    not step.is_before(pruning.step) and is_lost_without(history, summaries, index + 1, message)
+  }
 }
 
 // Pruning takes the oldest files, so a logger always loses its first so many messages.
@@ -35,19 +47,21 @@ pub data Losses {
   total: Size,   // those, and any whose count was kept with nothing to say what it counts
 }
 
-pub fn of(history: History, summaries: Summaries) -> Losses {
+// Returns what's lost once the first `gone` files are pruned.
+fn without(history: History, summaries: Summaries, gone: Size) -> Losses {
+  require gone <= history.prunings.size
   claim result.pruned <= result.total <= history.message_count
   claim every message in 0..history.message_count {
-    (message < result.pruned) == not is_counted(history, message)
+    (message < result.pruned) == not is_counted(history, gone, message)
   }
 
   claim every message in 0..history.message_count {
-    (message < result.total) == is_lost(history, summaries, message)
+    (message < result.total) == is_lost_without(history, summaries, gone, message)
   }
 
-  pruned = history.kept_files().first()?.first_message else 0
-  for index in history.prunings.size..history.files.size {
-    invariant every earlier in history.prunings.size..index {
+  pruned = history.files.get(gone)?.first_message else 0
+  for index in gone..history.files.size {
+    invariant every earlier in gone..index {
       every entry in history.files[earlier].entries { not has_text(entry, summaries) }
     }
 
@@ -59,6 +73,32 @@ pub fn of(history: History, summaries: Summaries) -> Losses {
   }
 
   Losses { pruned, total: history.message_count }
+}
+
+pub fn of(history: History, summaries: Summaries) -> Losses {
+  claim result.pruned <= result.total <= history.message_count
+  claim every message in 0..history.message_count {
+    (message < result.pruned) == not is_counted(history, history.prunings.size, message)
+      and (message < result.total) == is_lost(history, summaries, message)
+  }
+
+  without(history, summaries, history.prunings.size)
+}
+
+// Returns the step at which each message is lost. The list stops before those that never are.
+pub fn steps(history: History, summaries: Summaries) -> List<Step> {
+  claim every message in 0..history.message_count {
+    every step: Step {
+      is_lost_by(history, summaries, step, message) == not step.is_before(result.get(message))
+    }
+  }
+
+  var lost_at = List<Step>()
+  for index, pruning in history.prunings {
+    lost_at.grow_to(without(history, summaries, index + 1).total, pruning.step)
+  }
+
+  lost_at
 }
 
 // Whether a kept line gives this level and text.
@@ -77,8 +117,9 @@ spec fn can_read(
 
 // No line is missing between a kept line and the end.
 proof fn counted_after_text(history: History, summaries: Summaries, message: Size) {
-  require message < history.message_count and follows_text(history, summaries, message)
-  claim is_counted(history, message)
+  require message < history.message_count
+  require follows_text(history, summaries, history.prunings.size, message)
+  claim is_counted(history, history.prunings.size, message)
 }
 
 // Nobody is told that a message survives when its text has gone.

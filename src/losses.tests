@@ -13,3 +13,17 @@ test losses_of {
   "|a|-3", :count_only         => Losses { pruned: 1, total: 4 }
   "|a|-|b", :count_only        => Losses { pruned: 1, total: 1 }
 }
+
+fn steps_of(sketch: Str, summaries: Summaries) -> List<Step> {
+  steps(history_of(sketch), summaries)
+}
+
+test steps_of {
+  "|a |b", :count_only                => []
+  "|a b |c |-d", :count_only          => [:line(4), :line(4)]
+  "|a |b |--c", :count_only           => [:line(3), :line(3)]
+  "|a |-b $|-1", :count_and_message   => [:line(2), :end]
+  "|a   |-2b |-c", :count_only        => [:line(4), :line(4), :line(4), :line(5)]
+  "|a   |-2b |-c", :count_and_message => [:line(4), :line(5), :line(5), :line(5)]
+  "|a  $|-2", :count_only             => [:end, :end, :end]
+}

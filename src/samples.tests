@@ -42,18 +42,26 @@ pub fn source(moves: [Move]) -> Text {
 pub fn events(moves: [Move]) -> List<Event> { script.parse(source(moves)) }
 
 // Each character is a change: | starts a file, - prunes one, a digit is a summary of that many
-// repeats, and a letter is a line.
+// repeats, and a letter is a line. A space moves on to the script's next line, and $ to its end.
 pub fn history_of(sketch: Str) -> History {
-  var history = History.new()
+  var history = History.new(), line_number = 1, has_ended = false
   for char in sketch.chars {
     change: Change = match char {
+      ' ' => {
+        line_number += 1
+        continue
+      }
+      '$' => {
+        has_ended = true
+        continue
+      }
       '|' => :started(:size)
       '-' => :pruned
       '1'..='9' => :wrote(Written { line: "{char}\n", repeats: Int(char) - Int('0') })
       else => :wrote(Written { line: "{char}\n" })
     }
 
-    history.record(:end, [change])
+    history.record(if has_ended { :end } else { :line(line_number) }, [change])
   }
 
   history
