@@ -11,9 +11,10 @@ import ./audit
 import ./history { Violation }
 import ./new_logger
 import ./old_logger { Settings }
+import ./protection
 import ./report { Side }
 import ./rotation { Policy }
-import ./script { Event }
+import ./script { Event, Level }
 
 // A rehearsal holds the lock only to make two folders, but another program may never release it.
 const max_lock_wait = 5s
@@ -30,9 +31,12 @@ data Options {
   new_max_bytes: FileLimit?,  // the new policy's limit on a file (default: the old one)
   new_keep_bytes: Size?,  // its limit on all closed files (default: old max bytes x old backups)
   new_keep_days: Size?,  // its limit on a closed file's age (default: none)
+  protect: Level?,  // fail if a message at this level or above is lost early
 }
 
-Options is cli.Cli { script as "SCRIPT", out as "--out DIR" }
+Options is cli.Cli {
+  script as "SCRIPT", out as "--out DIR", protect as "--protect LEVEL"
+}
 
 // A rehearsal that's refused has written no logs. One that fails may have left some.
 type Failure = refused(Text) | failed(Text)
@@ -109,7 +113,8 @@ fn rehearse_new(out: Path, policy: Policy, events: [Event], accepted: [audit.Acc
   Side.new(new_logger.folder_name, audited)
 }
 
-fn run(options: Options) {
+// Returns false if a protected message was lost early.
+fn run(options: Options) -> Bool {
   // No logger starts unless this run has made both folders.
   claim before old_logger.replay(_, _, _) { make_twin_folders returned _ }
   claim before new_logger.replay(_, _, _) { make_twin_folders returned _ }
@@ -135,20 +140,24 @@ fn run(options: Options) {
     })
   }
 
+  verdict =
+    options.protect.map(lowest => protection.judge(before.audited, after.audited, accepted, lowest))
   restart_count = events.count(event => event.action is :restart)
-  io.with_stdout(add => add(report.text(before, after, accepted, restart_count))) catch e {
+  io.with_stdout(add => add(report.text(before, after, accepted, restart_count, verdict))) catch e {
     fail Failure.failed("the report is incomplete: {e}")
   }
+
+  verdict?.passes() else true
 }
 
 fn main() -> u8 {
   options = cli.read<Options>("rehearse") catch e { return cli.report(e) }
-  run(options) catch failure {
+  has_passed = run(options) catch failure {
     return match failure {
       :refused(message) => io.report(2, "rehearse: {system.unquoted_line(message)}")
       :failed(message) => io.report(1, "rehearse: {system.unquoted_line(message)}")
     }
   }
 
-  0
+  if has_passed { 0 } else { 3 }
 }

@@ -415,17 +415,38 @@ fn Twin.expect_file_table(self, section: Str, events: [Event], logged: [Logged])
   }
 }
 
-// Checks the folders against the models, and the report against what can be read in the folders.
-fn expect_true_report(source: Str, options: Str, settings: Settings, policy: Policy) {
-  events = script.parse(source)
-  logged = events.filter_map(event => {
+fn logged_in(events: [Event]) -> List<Logged> {
+  events.filter_map(event => {
     :log(message) = event.action else return none
     Logged {
       number: event.line_number,
       line: models.line_at(event, message.level.label, message.text),
     }
   })
+}
 
+fn twins(events: [Event], settings: Settings, policy: Policy) -> (Twin, Twin) {
+  old_twin = Twin {
+    name: "old",
+    written: models.old_files(settings, events),
+    prunings: models.old_prunings(settings, events),
+    kept: old_folder(),
+  }
+
+  new_twin = Twin {
+    name: "new",
+    written: models.new_files(policy, events),
+    prunings: models.new_prunings(policy, events),
+    kept: new_folder(),
+  }
+
+  (old_twin, new_twin)
+}
+
+// Checks the folders against the models, and the report against what can be read in the folders.
+fn expect_true_report(source: Str, options: Str, settings: Settings, policy: Policy) {
+  events = script.parse(source)
+  logged = logged_in(events)
   with_script(source, () => {
     outcome = run_command("script --out out {options}")
     expect outcome.exit_code == 0 and outcome.stderr == ""
@@ -437,20 +458,7 @@ fn expect_true_report(source: Str, options: Str, settings: Settings, policy: Pol
     expect sections[0]
       == "Rehearsed {logged.size.with_noun("message", "messages")} and {(events.size - logged.size).with_noun("restart", "restarts")}."
 
-    old_twin = Twin {
-      name: "old",
-      written: models.old_files(settings, events),
-      prunings: models.old_prunings(settings, events),
-      kept: old_folder(),
-    }
-
-    new_twin = Twin {
-      name: "new",
-      written: models.new_files(policy, events),
-      prunings: models.new_prunings(policy, events),
-      kept: new_folder(),
-    }
-
+    (old_twin, new_twin) = twins(events, settings, policy)
     expect sections[1] == first_difference(old_twin, new_twin, logged)
     old_twin.expect_totals(sections[2], logged)
     new_twin.expect_totals(sections[3], logged)
@@ -513,4 +521,156 @@ test "the same holds when the clock jumps between its first and last days" with 
     Settings { max_bytes: 1_000_000, backups: 5 },
     policy,
   )
+}
+
+test "--protect takes only the four levels, as a script spells them" with scenarios {
+  with_script(three_lines, () => {
+    expect run_command("script --out out --protect={each("FATAL", "warn", "REPEAT", "2", "")}")
+      == refusal("--protect has to be DEBUG, INFO, WARN or ERROR (see --help)")
+    expect new_folder().is_empty()
+  })
+}
+
+// Replays the model's prunings, and reads what's left after each event and at the end. Returns how
+// many of those moments each message survives.
+fn Twin.lifetimes(self, events: [Event], logged: [Logged]) -> List<Int> {
+  var lifetimes = List.filled(logged.size, 0), pruned = 0
+  for index in 0..=events.size {
+    now: Text = if index < events.size {
+      "script line {events[index].line_number}"
+    } else {
+      "the script's end"
+    }
+
+    while @prunings.get(pruned) is some(open) and @started_at(open, events, logged) == now {
+      pruned += 1
+    }
+
+    readable = read_lines(@written[pruned..].flat_map(file => file.1.lines())).messages.size
+    for message in logged.size - readable..logged.size { lifetimes[message] += 1 }
+  }
+
+  lifetimes
+}
+
+fn moment_after(lifetime: Int, events: [Event]) -> Text {
+  if lifetime < events.size { return "line {events[lifetime].line_number}" }
+  if lifetime == events.size { "end" } else { "never" }
+}
+
+const levels: List<Text> = ["DEBUG", "INFO", "WARN", "ERROR"]
+
+fn Logged.level(self) -> Int {
+  levels.find_where(level => @line.words().get(2) == level[..]) else panic("a line has a level")
+}
+
+// Returns the list of early losses and the table of levels.
+fn early_losses(events: [Event], settings: Settings, policy: Policy, lowest: Int) -> (Text, Text) {
+  logged = logged_in(events)
+  (old_twin, new_twin) = twins(events, settings, policy)
+  in_old = old_twin.lifetimes(events, logged)
+  in_new = new_twin.lifetimes(events, logged)
+  all = List.filled_by(logged.size, index => index)
+
+  lost = all.filter(index => logged[index].level() >= lowest and in_new[index] < in_old[index])
+  var listing =
+    "Lost early at {levels[lowest]} or above: {count_of(lost.map(index => copy logged[index]))}"
+  for index in lost {
+    listing.add("\n  line {logged[index].number}: {logged[index].line.trim_suffix("\n")}")
+    listing.add(
+      "  (new: {moment_after(in_new[index], events)}, old: {moment_after(in_old[index], events)})"
+    )
+  }
+
+  var rows = "  level  messages  old lost  new lost  lost early"
+  for level, label in levels {
+    these = all.filter(index => logged[index].level() == level)
+    rows.add("\n  {label.pad_end(5)}")
+    for (count, width) in [
+      (these.size, 10),
+      (these.count(index => in_old[index] <= events.size), 10),
+      (these.count(index => in_new[index] <= events.size), 10),
+      (these.count(index => in_new[index] < in_old[index]), 12),
+    ] {
+      rows.add("{count}".pad_start(width))
+    }
+  }
+
+  (listing, rows)
+}
+
+fn size_options(settings: Settings, policy: Policy) -> Text {
+  "--old-max-bytes {settings.max_bytes} --old-backups {settings.backups} --new-max-bytes {policy.max_bytes}"
+}
+
+fn keep_options(bytes: Int, days: Int?) -> Text {
+  if days is some(limit) {
+    "--new-keep-bytes {bytes} --new-keep-days {limit}"
+  } else {
+    "--new-keep-bytes {bytes}"
+  }
+}
+
+// Checks the verdict against the models, and that --protect changes nothing else.
+fn expect_true_verdict(source: Str, settings: Settings, policy: Policy, lowest: Int) {
+  events = script.parse(source)
+  options = "{size_options(settings, policy)} {keep_options(policy.keep_bytes, policy.keep_days)}"
+  with_script(source, () => {
+    outcome = run_command("script --out out {options} --protect {levels[lowest]}")
+    expect old_folder() == models.old_folder(settings, events)
+    expect new_folder() == models.new_folder(policy, events)
+
+    sections = outcome.stdout.split_text("\n\n").list()
+    plain = run_command("script --out plain {options}").stdout
+      .split_text("\n\n")
+      .map(section => "{section}")
+    expect sections.size == 7 and outcome.stderr == ""
+    expect sections[..4].join("\n\n") == plain[..4].join("\n\n")
+
+    (listing, rows) = early_losses(events, settings, policy, lowest)
+    expect sections[4] == listing
+    expect sections[5] == rows
+    passes = listing.ends_with("or above: none")
+    expect outcome.exit_code == if passes { 0 } else { 3 }
+    expect sections[6] == if passes { "PASS\n" } else { "FAIL\n" }
+  })
+}
+
+type LevelIndex = Int where 0 <= it <= 3
+
+test "the verdict goes by what each logger still had after every line" (
+  moves: List<samples.Move>,
+  old_max_bytes: samples.FileLimit,
+  backups: Backups,
+  max_bytes: samples.FileLimit,
+  keep_bytes: samples.Room,
+  keep_days: samples.Days?,
+  lowest: LevelIndex,
+) with scenarios {
+  settings = Settings { max_bytes: old_max_bytes, backups }
+  expect_true_verdict(
+    samples.source(moves),
+    settings,
+    Policy { max_bytes, keep_bytes, keep_days },
+    lowest,
+  )
+}
+
+test "each level protects itself and those above it" with scenarios {
+  source = """
+    2027-01-06 09:00:00 WARN a
+    2027-01-06 09:00:01 DEBUG b
+    2027-01-06 09:00:02 ERROR c
+    2027-01-06 09:00:03 INFO d
+    2027-01-06 09:00:04 DEBUG e
+    """
+  policy = Policy { max_bytes: 1, keep_bytes: each(0, 56, 84), keep_days: none }
+  expect_true_verdict(source, Settings { max_bytes: 1, backups: 3 }, policy, each(0..4))
+}
+
+test "a message that's lost early can't send commands to the terminal" with scenarios {
+  with_script("2027-01-06 09:00:00 WARN a\x1b[2J\u{9b}\n2027-01-07 09:00:00 INFO b", () => {
+    outcome = run_command("script --out out --new-keep-days 0 --protect WARN")
+    expect outcome.stdout.contains("WARN  a#033[2J\u{fffd}  (new: line 2, old: never)\n")
+  })
 }

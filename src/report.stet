@@ -4,11 +4,12 @@ import unicode
 import ./audit { Accepted, Audited }
 import ./changes { Cause }
 import ./compare { Place }
-import ./history { History }
+import ./history { History, Step }
 import ./losses { Losses, Span }
+import ./protection { Tally, Verdict }
 
 // One logger's part in the rehearsal.
-pub type Side { folder: Text, audited: Audited, losses: Losses }
+pub type Side { folder: Text, pub readonly audited: Audited, losses: Losses }
 
 pub fn Side.new(folder: Str, take audited: Audited) -> Side {
   lost = losses.of(audited.history, audited.summaries)
@@ -93,6 +94,10 @@ fn pruning_words(history: History, file: Int) -> Text {
   "pruned at {when} ({cause_words(history.files[pruning.open_file].cause)})"
 }
 
+fn indented_table(rows: [List<Text>], alignments: [unicode.Align]) -> Text {
+  unicode.format_table(rows, alignments).lines().map(row => "  {row}\n").join("")
+}
+
 fn Side.file_table(self, accepted: [Accepted]) -> Text {
   history = @audited.history
   if history.files.is_empty() { return "" }
@@ -109,14 +114,17 @@ fn Side.file_table(self, accepted: [Accepted]) -> Text {
     ])
   }
 
-  table_text = unicode.format_table(rows, [:right, :left, :right, :right])
-  table_text.lines().map(row => "  {row}\n").join("")
+  indented_table(rows, [:right, :left, :right, :right])
 }
 
 fn lost_by_both(span: Span, accepted: [Accepted]) -> Text {
   if span.size() == 0 { return "Lost by both: none\n" }
   source = script_lines(accepted, span.first, span.end)
   "Lost by both: {messages(span.size())}, from script {source}\n"
+}
+
+fn listed(message: Accepted, note: Str) -> Text {
+  "  line {message.line_number}: {shown(message.line)}{note}\n"
 }
 
 // Lists the messages that this side lost and the other kept.
@@ -126,23 +134,80 @@ fn Side.lost_alone(self, title: Str, span: Span, accepted: [Accepted]) -> Text {
   var listing = "Lost only by {title}: {messages(span.size())}\n"
   for index in span.first..span.end {
     note = if index >= @losses.pruned { "  (its count is kept, but not its text)" } else { "" }
-    listing.add("  line {accepted[index].line_number}: {shown(accepted[index].line)}{note}\n")
+    listing.add(listed(accepted[index], note))
   }
 
   listing
 }
 
-pub fn text(before: Side, after: Side, accepted: [Accepted], restart_count: Int) -> Text {
-  restarts = restart_count.with_noun("restart", "restarts")
+fn final_losses(before: Side, after: Side, accepted: [Accepted]) -> Text {
   shares = losses.share(before.audited, after.audited)
-  sections = [
+  lost_by_both(shares.both, accepted)
+    + before.lost_alone("the old logger", shares.only_old, accepted)
+    + after.lost_alone("the new policy", shares.only_new, accepted)
+}
+
+fn step_words(step: Step?) -> Text {
+  match step {
+    some(:line(number)) => "line {number}"
+    some(:end) => "end"
+    none => "never"
+  }
+}
+
+fn lost_early(verdict: Verdict, accepted: [Accepted]) -> Text {
+  title = "Lost early at {verdict.lowest.label} or above"
+  if verdict.lost_early.is_empty() { return "{title}: none\n" }
+
+  var listing = "{title}: {messages(verdict.lost_early.size)}\n"
+  for loss in verdict.lost_early {
+    note = "  (new: {step_words(loss.by_new)}, old: {step_words(loss.by_old)})"
+    listing.add(listed(accepted[loss.message], note))
+  }
+
+  listing
+}
+
+fn level_table(tallies: [Tally]) -> Text {
+  var rows: List<List<Text>> = [["level", "messages", "old lost", "new lost", "lost early"]]
+  for tally in tallies {
+    rows.push([
+      tally.level.label,
+      "{tally.messages}",
+      "{tally.old_lost}",
+      "{tally.new_lost}",
+      "{tally.lost_early}",
+    ])
+  }
+
+  indented_table(rows, [:left, :right, :right, :right, :right])
+}
+
+fn conclusion(verdict: Verdict) -> Text {
+  if verdict.passes() { "PASS\n" } else { "FAIL\n" }
+}
+
+// `verdict` is none if no level is protected.
+pub fn text(
+  before: Side,
+  after: Side,
+  accepted: [Accepted],
+  restart_count: Int,
+  verdict: Verdict?,
+) -> Text {
+  restarts = restart_count.with_noun("restart", "restarts")
+  var sections: List<Text> = [
     "Rehearsed {messages(accepted.size)} and {restarts}.\n",
     difference(before, after, accepted),
     before.totals() + before.file_table(accepted),
     after.totals() + after.file_table(accepted),
-    lost_by_both(shares.both, accepted)
-      + before.lost_alone("the old logger", shares.only_old, accepted)
-      + after.lost_alone("the new policy", shares.only_new, accepted),
   ]
+
+  match verdict {
+    none => sections.push(final_losses(before, after, accepted))
+    some(given) =>
+      sections.append([lost_early(given, accepted), level_table(given.tallies), conclusion(given)])
+  }
+
   sections.join("\n")
 }

@@ -6,11 +6,22 @@ import time
 
 const byte_order_mark = "\u{feff}"
 
+// From the lowest to the highest.
 pub table Level | label: Str {
   debug         | "DEBUG"
   info          | "INFO"
   warn          | "WARN"
   error         | "ERROR"
+}
+
+pub Level is Shown {
+  fn text(self) -> Text { @label }
+}
+
+pub Level is FromText {
+  misfit = "has to be DEBUG, INFO, WARN or ERROR"
+
+  fn read(text: Str) -> Level? { Level.all.first_where(level => level.label == text) }
 }
 
 pub data Message { level: Level, text: Text }
@@ -45,7 +56,7 @@ fn parse_action(text: Str) -> Action {
     return :restart
   }
 
-  level = Level.all.first_where(level => level.label == word) else fail Problem.bad_action
+  level = Level.read(word) else fail Problem.bad_action
   :log(Message { level, text: rest })
 }
 

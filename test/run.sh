@@ -41,6 +41,15 @@ expect_exit 2 "$PROGRAM" script --out out --old-backups 0
 grep -q 'already exists' err
 grep '' out/new/* out/old/* | diff expected -
 
+# A verdict changes the exit code, and not the files.
+expect_exit 0 "$PROGRAM" script --out passed --old-max-bytes 80 --old-backups 1 --protect INFO
+diff -r out passed
+expect_exit 0 "$PROGRAM" script --out plain --new-keep-days 0
+expect_exit 3 "$PROGRAM" script --out failed --new-keep-days 0 --protect INFO
+diff -r plain failed
+expect_exit 2 "$PROGRAM" script --out unjudged --protect FATAL
+test ! -e unjudged/old
+
 # A link can't lead a logger to another folder.
 mkdir linked elsewhere
 ln -s ../elsewhere linked/old
@@ -85,6 +94,8 @@ expect_good_name 'café 日誌'
 # A report that can't be written is a failure.
 if [ -w /dev/full ]; then
   expect_exit 1 sh -c '"$PROGRAM" script --out full > /dev/full'
+  grep -q 'the report is incomplete' err
+  expect_exit 1 sh -c '"$PROGRAM" script --out full-2 --new-keep-days 0 --protect WARN > /dev/full'
   grep -q 'the report is incomplete' err
 fi
 

@@ -1,0 +1,70 @@
+// Decides whether the new policy loses any protected message sooner than the old logger does.
+import ./audit { Accepted, Audited }
+import ./history { Step }
+import ./losses
+import ./script { Level }
+
+// `by_old` is none if the old logger never loses the message.
+pub data EarlyLoss { message: Size, by_new: Step, by_old: Step? }
+
+// The messages of one level. The losses are as of the script's end.
+pub data Tally { level: Level, messages: Size, old_lost: Size, new_lost: Size, lost_early: Size }
+
+// `lost_early` has only the protected messages, in the script's order.
+pub data Verdict { lowest: Level, lost_early: List<EarlyLoss>, tallies: List<Tally> }
+
+pub fn Verdict.passes(self) -> Bool { @lost_early.is_empty() }
+
+fn is_protected(level: Level, lowest: Level) -> Bool {
+  claim result == match lowest {
+    :debug => true
+    :info => level is :info | :warn | :error
+    :warn => level is :warn | :error
+    :error => level is :error
+  }
+
+  Int(level) >= Int(lowest)
+}
+
+// Each list has the steps at which a logger loses its first so many messages.
+fn early_losses(old_steps: [Step], new_steps: [Step]) -> List<EarlyLoss> {
+  var early = List<EarlyLoss>()
+  for message, by_new in new_steps {
+    by_old = old_steps.get(message)
+    if by_new.is_before(by_old) { early.push(EarlyLoss { message, by_new, by_old }) }
+  }
+
+  early
+}
+
+// `lowest` is the lowest level that's protected.
+pub fn judge(before: Audited, after: Audited, accepted: [Accepted], lowest: Level) -> Verdict {
+  require before.history.message_count == after.history.message_count == accepted.size
+
+  // It passes just when the new policy always had every protected message that the old logger had.
+  claim result.passes() == every message in 0..accepted.size {
+    every step: Step {
+      not is_protected(accepted[message].message.level, lowest)
+        or losses.is_lost_by(before.history, before.summaries, step, message)
+        or not losses.is_lost_by(after.history, after.summaries, step, message)
+    }
+  }
+
+  old_steps = losses.steps(before.history, before.summaries)
+  new_steps = losses.steps(after.history, after.summaries)
+  early = early_losses(old_steps, new_steps)
+  tallies = Level.all.map(level => Tally {
+    level,
+    messages: count_at(level, accepted),
+    old_lost: count_at(level, accepted[..old_steps.size]),
+    new_lost: count_at(level, accepted[..new_steps.size]),
+    lost_early: early.count(loss => accepted[loss.message].message.level == level),
+  })
+
+  lost_early = early.filter(loss => is_protected(accepted[loss.message].message.level, lowest))
+  Verdict { lowest, lost_early, tallies }
+}
+
+fn count_at(level: Level, accepted: [Accepted]) -> Size {
+  accepted.count(each => each.message.level == level)
+}
