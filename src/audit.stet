@@ -17,11 +17,13 @@ pub data Accepted { line_number: Int, message: Message, line: Line }
 // What a logger is held to.
 pub data Terms { summaries: Summaries, limits: Limits }
 
-// A history that has passed the audit. `names` are those of its kept files, oldest first.
+// A history that has passed the audit. `names` are those of its kept files, oldest first, and
+// `extents` those of all its files.
 pub type Audited {
   pub readonly history: History,
   pub readonly summaries: Summaries,
   pub readonly names: List<Text>,
+  pub readonly extents: List<Extent>,
 }
 
 pub fn accepted_messages(events: [Event]) -> List<Accepted> {
@@ -91,8 +93,8 @@ fn extent_of(file: LogFile) -> Extent {
   Extent { day: day.day_number(), size: file.entries.sum(entry => entry.written.line.size) }
 }
 
-fn check_pruning(history: History, limits: Limits) {
-  match retention.judge(limits, history.files.map(file => extent_of(file)), history.prunings) {
+fn check_pruning(history: History, extents: [Extent], limits: Limits) {
+  match retention.judge(limits, extents, history.prunings) {
     :within_limits => {}
     :pruned_too_much => fail Violation.pruned_too_much
     :kept_too_much => fail Violation.kept_too_much
@@ -140,7 +142,13 @@ pub fn check(
     for entry in file.entries { check_entry(entry, terms.summaries, accepted) }
   }
 
-  check_pruning(history, terms.limits)
+  extents = history.files.map(file => extent_of(file))
+  check_pruning(history, extents, terms.limits)
   check_folder(history, stored)
-  Audited { history, summaries: terms.summaries, names: stored.map(file => copy file.name) }
+  Audited {
+    history,
+    summaries: terms.summaries,
+    names: stored.map(file => copy file.name),
+    extents,
+  }
 }

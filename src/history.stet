@@ -25,6 +25,7 @@ pub spec fn Entry.stands_for(self, message: Int) -> Bool {
 // Its lines stand for the messages in `first_message..end_message`.
 pub type LogFile {
   pub readonly cause: Cause,
+  pub readonly started: Step,
   pub readonly entries: List<Entry> = [],
   pub readonly first_message: Size,
   pub readonly end_message: Size,
@@ -67,7 +68,11 @@ pub type History {
     every i in 0..j { @files[i].end_message <= @files[j].first_message }
   }
 
-  // The prunings are in the script's order.
+  // The files and the prunings are in the script's order.
+  claim every file in @files { not @now.is_before(file.started) }
+  claim every j in 0..@files.size {
+    every i in 0..j { not @files[j].started.is_before(@files[i].started) }
+  }
   claim every pruning in @prunings { not @now.is_before(pruning.step) }
   claim every j in 0..@prunings.size {
     every i in 0..j { not @prunings[j].step.is_before(@prunings[i].step) }
@@ -95,8 +100,12 @@ pub fn History.record(edit self, step: Step, changes: [Change]) {
   @now = step
   for change in changes {
     match change {
-      :started(cause) =>
-        @files.push(LogFile { cause, first_message: @message_count, end_message: @message_count })
+      :started(cause) => @files.push(LogFile {
+        cause,
+        started: step,
+        first_message: @message_count,
+        end_message: @message_count,
+      })
       :wrote(written) => @add_line(written)
       :pruned => @prune()
     }

@@ -611,6 +611,14 @@ fn keep_options(bytes: Int, days: Int?) -> Text {
   }
 }
 
+fn suggested_limits(report: Str) -> (Int, Int) {
+  words = report.words().list().last_items(4)
+  (
+    words[0].to_int() else panic("bytes are suggested"),
+    words[2].to_int() else panic("days are suggested"),
+  )
+}
+
 // Checks the verdict against the models, and that --protect changes nothing else.
 fn expect_true_verdict(source: Str, settings: Settings, policy: Policy, lowest: Int) {
   events = script.parse(source)
@@ -632,7 +640,9 @@ fn expect_true_verdict(source: Str, settings: Settings, policy: Policy, lowest: 
     expect sections[5] == rows
     passes = listing.ends_with("or above: none")
     expect outcome.exit_code == if passes { 0 } else { 3 }
-    expect sections[6] == if passes { "PASS\n" } else { "FAIL\n" }
+    (bytes, days) = suggested_limits(outcome.stdout)
+    word = if passes { "PASS" } else { "FAIL" }
+    expect sections[6] == "Smallest limits that pass: {keep_options(bytes, days)}\n{word}\n"
   })
 }
 
@@ -654,6 +664,55 @@ test "the verdict goes by what each logger still had after every line" (
     Policy { max_bytes, keep_bytes, keep_days },
     lowest,
   )
+}
+
+// Reruns the command with the limits that it suggests, and with less.
+fn expect_smallest_limits(source: Str, options: Str) {
+  with_script(source, () => {
+    (bytes, days) = suggested_limits(run_command("script --out out {options}").stdout)
+    reruns: List<(Int, Int?, Int)> = [
+      (bytes, days, 0),
+      (bytes, none, 0),
+      (bytes - 1, days, 3),
+      (bytes - 1, none, 3),
+      (bytes, days - 1, 3),
+    ]
+
+    for index, (keep_bytes, keep_days, exit_code) in reruns {
+      if keep_bytes < 0 or keep_days == -1 { continue }
+      rerun =
+        run_command("script --out out-{index} {options} {keep_options(keep_bytes, keep_days)}")
+      expect rerun.exit_code == exit_code
+      expect suggested_limits(rerun.stdout) == (bytes, days)
+    }
+  })
+}
+
+test "a rerun passes with the suggested limits, and fails with a byte or a day less" (
+  moves: List<samples.Move>,
+  old_max_bytes: samples.FileLimit,
+  backups: Backups,
+  max_bytes: samples.FileLimit,
+  protects_info: Bool,
+) with scenarios {
+  expect_smallest_limits(
+    samples.source(moves),
+    "--old-max-bytes {old_max_bytes} --old-backups {backups} --new-max-bytes {max_bytes}"
+      + " --protect {if protects_info { "INFO" } else { "WARN" }}",
+  )
+}
+
+test "the suggested limits hold when the clock jumps between its first and last days"
+    with scenarios {
+  source = """
+    9999-12-31 23:59:59 INFO a
+    0000-01-01 00:00:00 WARN b
+    0000-01-01 00:00:00 WARN b
+    9999-12-31 23:59:59 restart
+    9999-12-31 23:59:59 INFO c
+    0000-01-09 00:00:00 INFO d
+    """
+  expect_smallest_limits(source, "--old-backups {each(1, 2, 5)} --protect {each("INFO", "WARN")}")
 }
 
 test "each level protects itself and those above it" with scenarios {

@@ -1,8 +1,9 @@
 // Decides whether the new policy loses any protected message sooner than the old logger does.
 import ./audit { Accepted, Audited }
-import ./history { Step }
+import ./history { History, LogFile, Step }
 import ./losses
 import ./script { Level }
+import ./suggestion { Suggestion }
 
 // `by_old` is none if the old logger never loses the message.
 pub data EarlyLoss { message: Size, by_new: Step, by_old: Step? }
@@ -11,7 +12,12 @@ pub data EarlyLoss { message: Size, by_new: Step, by_old: Step? }
 pub data Tally { level: Level, messages: Size, old_lost: Size, new_lost: Size, lost_early: Size }
 
 // `lost_early` has only the protected messages, in the script's order.
-pub data Verdict { lowest: Level, lost_early: List<EarlyLoss>, tallies: List<Tally> }
+pub data Verdict {
+  lowest: Level,
+  lost_early: List<EarlyLoss>,
+  tallies: List<Tally>,
+  smallest: Suggestion,
+}
 
 pub fn Verdict.passes(self) -> Bool { @lost_early.is_empty() }
 
@@ -35,6 +41,21 @@ fn early_losses(old_steps: [Step], new_steps: [Step]) -> List<EarlyLoss> {
   }
 
   early
+}
+
+// Returns the position of the first of the new policy's files whose start may prune this one. The
+// old logger loses messages in order, so the last protected one decides.
+fn needed_until(
+  file: LogFile,
+  history: History,
+  old_steps: [Step],
+  accepted: [Accepted],
+  lowest: Level,
+) -> Size {
+  messages = accepted[file.first_message..file.end_message]
+  last = messages.find_last_where(each => is_protected(each.message.level, lowest)) else return 0
+  by_old = old_steps.get(file.first_message + last)
+  history.files.partition_point(later => later.started.is_before(by_old))
 }
 
 // `lowest` is the lowest level that's protected.
@@ -62,7 +83,9 @@ pub fn judge(before: Audited, after: Audited, accepted: [Accepted], lowest: Leve
   })
 
   lost_early = early.filter(loss => is_protected(accepted[loss.message].message.level, lowest))
-  Verdict { lowest, lost_early, tallies }
+  needs =
+    after.history.files.map(file => needed_until(file, after.history, old_steps, accepted, lowest))
+  Verdict { lowest, lost_early, tallies, smallest: suggestion.smallest(after.extents, needs) }
 }
 
 fn count_at(level: Level, accepted: [Accepted]) -> Size {

@@ -184,7 +184,9 @@ fn level_table(tallies: [Tally]) -> Text {
 }
 
 fn conclusion(verdict: Verdict) -> Text {
-  if verdict.passes() { "PASS\n" } else { "FAIL\n" }
+  "Smallest limits that pass: --new-keep-bytes {verdict.smallest.keep_bytes}"
+    + " --new-keep-days {verdict.smallest.keep_days}\n"
+    + if verdict.passes() { "PASS\n" } else { "FAIL\n" }
 }
 
 // `verdict` is none if no level is protected.

@@ -12,7 +12,7 @@ pub data Extent { day: time.DayNumber, size: Size }
 pub type Verdict = within_limits | pruned_too_much | kept_too_much
 
 // Whether the closed files are over the limits, when those are `files[oldest..open]`.
-spec fn is_over(limits: Limits, files: [Extent], oldest: Int, open: Int) -> Bool {
+pub spec fn is_over(limits: Limits, files: [Extent], oldest: Int, open: Int) -> Bool {
   0 <= oldest < open < files.size and match limits {
     :count(backups) => files[oldest..open].size > backups
     :room(keep_bytes, keep_days) => files[oldest..open].sum(file => file.size) > keep_bytes
@@ -26,7 +26,7 @@ pub spec fn were_all_due(limits: Limits, files: [Extent], prunings: [Pruning]) -
 }
 
 // Returns the total size of the first n files, for every n.
-fn running_sizes(files: [Extent]) -> List<Int> {
+pub fn running_sizes(files: [Extent]) -> List<Int> {
   claim result.size == files.size + 1
   claim every end in 0..=files.size { result[end] == files[..end].sum(file => file.size) }
 
@@ -35,7 +35,8 @@ fn running_sizes(files: [Extent]) -> List<Int> {
   totals
 }
 
-fn must_prune(limits: Limits, files: [Extent], totals: [Int], oldest: Int, open: Int) -> Bool {
+// `totals` are the files' running sizes.
+pub fn must_prune(limits: Limits, files: [Extent], totals: [Int], oldest: Int, open: Int) -> Bool {
   if not (0 <= oldest < open < files.size) { return false }
   match limits {
     :count(backups) => open - oldest > backups
