@@ -733,3 +733,280 @@ test "a message that's lost early can't send commands to the terminal" with scen
     expect outcome.stdout.contains("WARN  a#033[2J\u{fffd}  (new: line 2, old: never)\n")
   })
 }
+
+const crash_loop: [u8] = embed "../examples/crash_loop.txt"
+const crash_loop_report: [u8] = embed "../examples/crash_loop.report"
+
+fn expect_report(source: Str, options: Str, exit_code: u8, expected: Str) {
+  with_script(source, () => {
+    expect run_command("script --out out {options}")
+      == CommandResult { exit_code, stdout: "{expected}\n" }
+  })
+}
+
+test "the second example in README.md" with scenarios {
+  with_script(crash_loop.utf8_lossy(), () => {
+    expect run_command("script --out out --old-backups 3 --new-keep-days 2 --protect WARN")
+      == CommandResult { exit_code: 3, stdout: crash_loop_report.utf8_lossy() }
+  })
+}
+
+test "the second example passes with its suggested limits, though an INFO line is lost"
+    with scenarios {
+  expected = """
+    Rehearsed 8 messages and 2 restarts.
+
+    The files first differ in file 2, which survives only as new/app-000002-2027-03-02.log.
+    Their lines first differ in file 5, at line 2.
+      old/app.log.2 ends before that line.
+      new/app-000005-2027-03-05.log has this, from script line 9:
+        2027-03-05 09:00:02 INFO  started
+
+    old: 8 written in full + 0 counted as repeats = 8 messages; 4 kept, 4 lost
+      file  started by  lines  bytes  script     now
+         1  first line      1     34  line 2     pruned at script line 7 (day change)
+         2  day change      2     84  lines 3-4  pruned at script line 9 (restart)
+         3  day change      1     36  line 5     pruned at script line 11 (restart)
+         4  day change      1     40  line 6     old/app.log.3
+         5  day change      1     36  line 7     old/app.log.2
+         6  restart         1     34  line 9     old/app.log.1
+         7  restart         1     34  line 11    old/app.log
+
+    new: 8 written in full + 0 counted as repeats = 8 messages; 7 kept, 1 lost
+      file  started by  lines  bytes  script      now
+         1  first line      1     34  line 2      pruned at script line 7 (day change)
+         2  day change      2     84  lines 3-4   new/app-000002-2027-03-02.log
+         3  day change      1     36  line 5      new/app-000003-2027-03-03.log
+         4  day change      1     40  line 6      new/app-000004-2027-03-04.log
+         5  day change      3    104  lines 7-11  new/app-000005-2027-03-05.log
+
+    Lost early at ERROR or above: none
+
+      level  messages  old lost  new lost  lost early
+      DEBUG         1         0         0           0
+      INFO          5         2         1           0
+      WARN          1         1         0           0
+      ERROR         1         1         0           0
+
+    Smallest limits that pass: --new-keep-bytes 160 --new-keep-days 3
+    PASS
+    """
+  expect_report(
+    crash_loop.utf8_lossy(),
+    "--old-backups 3 --new-keep-bytes 160 --new-keep-days 3 --protect ERROR",
+    0,
+    expected,
+  )
+}
+
+test "the second example fails with a byte less" with scenarios {
+  expected = """
+    Rehearsed 8 messages and 2 restarts.
+
+    The files first differ in file 3, which survives only as new/app-000003-2027-03-03.log.
+    Their lines first differ in file 5, at line 2.
+      old/app.log.2 ends before that line.
+      new/app-000005-2027-03-05.log has this, from script line 9:
+        2027-03-05 09:00:02 INFO  started
+
+    old: 8 written in full + 0 counted as repeats = 8 messages; 4 kept, 4 lost
+      file  started by  lines  bytes  script     now
+         1  first line      1     34  line 2     pruned at script line 7 (day change)
+         2  day change      2     84  lines 3-4  pruned at script line 9 (restart)
+         3  day change      1     36  line 5     pruned at script line 11 (restart)
+         4  day change      1     40  line 6     old/app.log.3
+         5  day change      1     36  line 7     old/app.log.2
+         6  restart         1     34  line 9     old/app.log.1
+         7  restart         1     34  line 11    old/app.log
+
+    new: 8 written in full + 0 counted as repeats = 8 messages; 5 kept, 3 lost
+      file  started by  lines  bytes  script      now
+         1  first line      1     34  line 2      pruned at script line 7 (day change)
+         2  day change      2     84  lines 3-4   pruned at script line 7 (day change)
+         3  day change      1     36  line 5      new/app-000003-2027-03-03.log
+         4  day change      1     40  line 6      new/app-000004-2027-03-04.log
+         5  day change      3    104  lines 7-11  new/app-000005-2027-03-05.log
+
+    Lost early at ERROR or above: 1 message
+      line 3: 2027-03-02 03:15:00 ERROR disk failed  (new: line 7, old: line 9)
+
+      level  messages  old lost  new lost  lost early
+      DEBUG         1         0         0           0
+      INFO          5         2         1           0
+      WARN          1         1         1           1
+      ERROR         1         1         1           1
+
+    Smallest limits that pass: --new-keep-bytes 160 --new-keep-days 3
+    FAIL
+    """
+  expect_report(
+    crash_loop.utf8_lossy(),
+    "--old-backups 3 --new-keep-bytes 159 --protect ERROR",
+    3,
+    expected,
+  )
+}
+
+test "a loss that comes no sooner than the old logger's passes" with scenarios {
+  expected = """
+    Rehearsed 9 messages and 2 restarts.
+
+    The files first differ in file 1, at line 3.
+      old (since pruned) has this, from script line 4:
+        2027-01-06 23:58:30 ERROR upload timed out
+      new (since pruned) ends before that line.
+
+    old: 7 written in full + 2 counted as repeats = 9 messages; 4 kept, 5 lost
+      file  started by  lines  bytes  script       now
+         1  first line      3    127  lines 2-4    pruned at script line 11 (restart)
+         2  day change      2     96  lines 5-7    old/app.log.2
+         3  restart         1     32  line 9       old/app.log.1
+         4  restart         2     74  lines 11-12  old/app.log
+
+    new: 8 written in full + 1 counted as repeats = 9 messages; 7 kept, 2 lost
+      file  started by  lines  bytes  script       now
+         1  first line      2     84  lines 2-3    pruned at script line 11 (size limit)
+         2  size limit      2    101  lines 4-5    new/app-000002-2027-01-06.log
+         3  day change      3    115  lines 6-9    new/app-000003-2027-01-07.log
+         4  size limit      2     74  lines 11-12  new/app-000004-2027-01-07.log
+
+    Lost early at WARN or above: none
+
+      level  messages  old lost  new lost  lost early
+      DEBUG         0         0         0           0
+      INFO          5         1         1           0
+      WARN          1         1         1           0
+      ERROR         3         3         0           0
+
+    Smallest limits that pass: --new-keep-bytes 185 --new-keep-days 1
+    PASS
+    """
+  expect_report(
+    night.utf8_lossy(),
+    "--old-max-bytes 120 --old-backups 2 --protect WARN",
+    0,
+    expected,
+  )
+}
+
+test "each repeat is lost by itself, and the end is sooner than never" with scenarios {
+  source = """
+    2027-03-01 10:00:00 ERROR no route
+    2027-03-01 10:00:01 ERROR no route
+    2027-03-01 10:00:02 ERROR no route
+    2027-03-01 10:00:03 INFO route is up
+    2027-03-01 10:00:04 WARN slow reply
+    2027-03-01 10:00:05 WARN slow reply
+    """
+  expected = """
+    Rehearsed 6 messages and 0 restarts.
+
+    The files first differ in file 2, at line 1.
+      old (since pruned) has this, from script lines 2-3:
+        2027-03-01 10:00:03 ERROR last message repeated 2 times
+      new (since pruned) has this, from script lines 2-3:
+        2027-03-01 10:00:02 REPEAT 2 more: ERROR no route
+
+    old: 3 written in full + 3 counted as repeats = 6 messages; 3 kept, 3 lost
+      file  started by  lines  bytes  script     now
+         1  first line      1     35  line 1     pruned at script line 5 (size limit)
+         2  size limit      1     56  lines 2-3  pruned at the script's end (size limit)
+         3  size limit      1     38  line 4     old/app.log.2
+         4  size limit      1     37  line 5     old/app.log.1
+         5  size limit      1     55  line 6     old/app.log
+
+    new: 3 written in full + 3 counted as repeats = 6 messages; 1 kept, 5 lost
+      file  started by  lines  bytes  script     now
+         1  first line      1     35  line 1     pruned at script line 4 (size limit)
+         2  size limit      1     50  lines 2-3  pruned at script line 4 (size limit)
+         3  size limit      1     38  line 4     pruned at script line 5 (size limit)
+         4  size limit      1     37  line 5     pruned at the script's end (size limit)
+         5  size limit      1     51  line 6     new/app-000005-2027-03-01.log
+
+    Lost early at DEBUG or above: 5 messages
+      line 1: 2027-03-01 10:00:00 ERROR no route  (new: line 4, old: line 5)
+      line 2: 2027-03-01 10:00:01 ERROR no route  (new: line 4, old: line 5)
+      line 3: 2027-03-01 10:00:02 ERROR no route  (new: line 4, old: line 5)
+      line 4: 2027-03-01 10:00:03 INFO  route is up  (new: line 5, old: never)
+      line 5: 2027-03-01 10:00:04 WARN  slow reply  (new: end, old: never)
+
+      level  messages  old lost  new lost  lost early
+      DEBUG         0         0         0           0
+      INFO          1         0         1           1
+      WARN          2         0         1           1
+      ERROR         3         3         3           3
+
+    Smallest limits that pass: --new-keep-bytes 85 --new-keep-days 0
+    FAIL
+    """
+  expect_report(
+    source,
+    "--old-max-bytes 1 --old-backups 2 --new-keep-bytes 0 --protect DEBUG",
+    3,
+    expected,
+  )
+}
+
+test "the suggested days allow for a clock that goes backward" with scenarios {
+  source = """
+    2072-03-01 10:00:00 INFO the clock is wrong and runs far ahead
+    2027-03-01 10:00:05 ERROR clock was reset
+    2027-03-09 10:00:00 INFO up
+    2027-03-02 10:00:00 INFO up again
+    """
+  expected = """
+    Rehearsed 4 messages and 0 restarts.
+
+    The same lines were written, but the files first differ in file 1, which survives only as new/app-000001-2072-03-01.log.
+
+    old: 4 written in full + 0 counted as repeats = 4 messages; 3 kept, 1 lost
+      file  started by  lines  bytes  script  now
+         1  first line      1     64  line 1  pruned at script line 4 (day change)
+         2  day change      1     42  line 2  old/app.log.2
+         3  day change      1     29  line 3  old/app.log.1
+         4  day change      1     35  line 4  old/app.log
+
+    new: 4 written in full + 0 counted as repeats = 4 messages; 4 kept, 0 lost
+      file  started by  lines  bytes  script  now
+         1  first line      1     64  line 1  new/app-000001-2072-03-01.log
+         2  day change      1     42  line 2  new/app-000002-2027-03-01.log
+         3  day change      1     29  line 3  new/app-000003-2027-03-09.log
+         4  day change      1     35  line 4  new/app-000004-2027-03-02.log
+
+    Lost early at ERROR or above: none
+
+      level  messages  old lost  new lost  lost early
+      DEBUG         0         0         0           0
+      INFO          3         1         0           0
+      WARN          0         0         0           0
+      ERROR         1         0         0           0
+
+    Smallest limits that pass: --new-keep-bytes 71 --new-keep-days 8
+    PASS
+    """
+  expect_report(source, "--old-backups 2 --protect ERROR", 0, expected)
+}
+
+test "an empty script passes, with limits of 0" with scenarios {
+  expected = """
+    Rehearsed 0 messages and 0 restarts.
+
+    The files don't differ, apart from their names.
+
+    old: 0 written in full + 0 counted as repeats = 0 messages; 0 kept, 0 lost
+
+    new: 0 written in full + 0 counted as repeats = 0 messages; 0 kept, 0 lost
+
+    Lost early at INFO or above: none
+
+      level  messages  old lost  new lost  lost early
+      DEBUG         0         0         0           0
+      INFO          0         0         0           0
+      WARN          0         0         0           0
+      ERROR         0         0         0           0
+
+    Smallest limits that pass: --new-keep-bytes 0 --new-keep-days 0
+    PASS
+    """
+  expect_report("# nothing yet\n", "--protect INFO", 0, expected)
+}
