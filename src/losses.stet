@@ -95,6 +95,22 @@ pub fn steps(history: History, summaries: Summaries) -> List<Step> {
 
   var lost_at = List<Step>()
   for index, pruning in history.prunings {
+    // So far, each message has the step of the first pruning that left it lost.
+    invariant every message, step in lost_at {
+      any earlier in 0..index {
+        history.prunings[earlier].step == step
+          and is_lost_without(history, summaries, earlier + 1, message)
+      }
+    }
+
+    invariant every earlier in 0..index {
+      every message in 0..history.message_count {
+        if is_lost_without(history, summaries, earlier + 1, message) {
+          message < lost_at.size and not history.prunings[earlier].step.is_before(lost_at[message])
+        }
+      }
+    }
+
     lost_at.grow_to(without(history, summaries, index + 1).total, pruning.step)
   }
 

@@ -34,6 +34,18 @@ fn is_protected(level: Level, lowest: Level) -> Bool {
 
 // Each list has the steps at which a logger loses its first so many messages.
 fn early_losses(old_steps: [Step], new_steps: [Step]) -> List<EarlyLoss> {
+  claim every loss in result {
+    new_steps.get(loss.message) == loss.by_new
+      and old_steps.get(loss.message) == loss.by_old
+      and loss.by_new.is_before(loss.by_old)
+  }
+
+  claim every message, by_new in new_steps {
+    if by_new.is_before(old_steps.get(message)) {
+      any loss in result { loss.message == message }
+    }
+  }
+
   var early = List<EarlyLoss>()
   for message, by_new in new_steps {
     by_old = old_steps.get(message)

@@ -8,6 +8,10 @@ pub data Suggestion { keep_bytes: Size, keep_days: Size }
 
 // The oldest file that's left, after pruning from `oldest` on for as long as the limits require it.
 spec fn oldest_left(limits: Limits, files: [Extent], oldest: Int, open: Int) -> Int {
+  claim result >= oldest and not is_over(limits, files, result, open)
+  claim every file in oldest..result { is_over(limits, files, file, open) }
+  decreases open - oldest
+
   if is_over(limits, files, oldest, open) {
     oldest_left(limits, files, oldest + 1, open)
   } else {
@@ -17,6 +21,8 @@ spec fn oldest_left(limits: Limits, files: [Extent], oldest: Int, open: Int) -> 
 
 // How many files have been pruned by the time that `open` is the open file.
 spec fn pruned_count(limits: Limits, files: [Extent], open: Int) -> Int {
+  claim result >= 0
+
   if open < 0 {
     0
   } else {
@@ -30,10 +36,61 @@ pub spec fn is_enough(limits: Limits, files: [Extent], needed_until: [Size]) -> 
   }
 }
 
+// Whether the `loose` limits never ask for a pruning that the `tight` ones don't.
+spec fn is_looser(loose: Limits, tight: Limits, files: [Extent]) -> Bool {
+  every open in 0..files.size {
+    every oldest in 0..open {
+      if is_over(loose, files, oldest, open) { is_over(tight, files, oldest, open) }
+    }
+  }
+}
+
+proof fn looser_prunes_less(loose: Limits, tight: Limits, files: [Extent], open: Int) {
+  require is_looser(loose, tight, files)
+  claim pruned_count(loose, files, open) <= pruned_count(tight, files, open)
+
+  if open >= 0 { looser_prunes_less(loose, tight, files, open - 1) }
+}
+
+// This is what allows a binary search, even if the clock goes backward.
+proof fn looser_is_enough(loose: Limits, tight: Limits, files: [Extent], needed_until: [Size]) {
+  require is_looser(loose, tight, files)
+  claim if is_enough(tight, files, needed_until) { is_enough(loose, files, needed_until) }
+
+  prove every open in 0..files.size {
+    pruned_count(loose, files, open) <= pruned_count(tight, files, open)
+  } by {
+    looser_prunes_less(loose, tight, files, open)
+  }
+}
+
+proof fn never_prunes(limits: Limits, files: [Extent], needed_until: [Size]) {
+  require every open in 0..files.size { not is_over(limits, files, 0, open) }
+  claim is_enough(limits, files, needed_until)
+
+  prove every open in 0..files.size { pruned_count(limits, files, open) == 0 }
+}
+
+// `totals` are the files' running sizes.
 fn keeps_needed(limits: Limits, files: [Extent], totals: [Int], needed_until: [Size]) -> Bool {
+  proved require needed_until.size == files.size and totals.size == files.size + 1
+  proved require every end in 0..=files.size { totals[end] == files[..end].sum(file => file.size) }
+  claim result == is_enough(limits, files, needed_until)
+
   var oldest = 0
   for open in 0..files.size {
+    invariant oldest == pruned_count(limits, files, open - 1)
+    invariant every file in 0..oldest { needed_until[file] < open }
+    invariant every earlier in 0..open {
+      every file, until in needed_until {
+        until <= earlier or pruned_count(limits, files, earlier) <= file
+      }
+    }
+
     while retention.must_prune(limits, files, totals, oldest, open) {
+      invariant oldest_left(limits, files, oldest, open) == pruned_count(limits, files, open)
+      invariant every file in 0..oldest { needed_until[file] <= open }
+
       if open < needed_until[oldest] { return false }
       oldest += 1
     }
@@ -42,13 +99,25 @@ fn keeps_needed(limits: Limits, files: [Extent], totals: [Int], needed_until: [S
   true
 }
 
-// Returns the first number that passes, given that `enough` does, and so does any above one that
-// does.
-fn least(enough: Size, passes: fn(Size) -> Bool) -> Size {
-  var low: Size = 0, high = enough
+// Finds a number whose limits are enough, while those of the one before aren't. Those of `most`
+// have to be.
+fn least(most: Size, limits_at: fn(Size) -> Limits, files: [Extent], needed_until: [Size]) -> Size {
+  require needed_until.size == files.size
+  claim result == most or is_enough(limits_at(result), files, needed_until)
+  claim result == 0 or not is_enough(limits_at(result - 1), files, needed_until)
+
+  totals = retention.running_sizes(files)
+  var low: Size = 0, high = most
   while low < high {
+    invariant high == most or is_enough(limits_at(high), files, needed_until)
+    invariant low <= high and (low == 0 or not is_enough(limits_at(low - 1), files, needed_until))
+
     middle = (low + high) / 2
-    if passes(middle) { high = middle } else { low = middle + 1 }
+    if keeps_needed(limits_at(middle), files, totals, needed_until) {
+      high = middle
+    } else {
+      low = middle + 1
+    }
   }
 
   high
@@ -78,14 +147,34 @@ pub fn smallest(files: [Extent], needed_until: [Size]) -> Suggestion {
     not is_enough(:room(result.keep_bytes, days), files, needed_until)
   }
 
-  totals = retention.running_sizes(files)
-  keep_bytes = least(
-    totals[files.size],
-    bytes => keeps_needed(:room(bytes, none), files, totals, needed_until),
-  )
-  keep_days = least(
-    day_span(files),
-    days => keeps_needed(:room(keep_bytes, days), files, totals, needed_until),
-  )
+  all_bytes = files.sum(file => file.size)
+  keep_bytes = least(all_bytes, bytes => :room(bytes, none), files, needed_until)
+  keep_days = least(day_span(files), days => :room(keep_bytes, days), files, needed_until)
+
+  prove is_enough(:room(keep_bytes, none), files, needed_until) by {
+    never_prunes(:room(all_bytes, none), files, needed_until)
+  }
+
+  prove is_enough(:room(keep_bytes, keep_days), files, needed_until) by {
+    looser_is_enough(
+      :room(keep_bytes, day_span(files)),
+      :room(keep_bytes, none),
+      files,
+      needed_until,
+    )
+  }
+
+  prove every bytes in 0..keep_bytes {
+    every days: Size? { not is_enough(:room(bytes, days), files, needed_until) }
+  } by {
+    looser_is_enough(:room(keep_bytes - 1, none), :room(bytes, days), files, needed_until)
+  }
+
+  prove every days in 0..keep_days {
+    not is_enough(:room(keep_bytes, days), files, needed_until)
+  } by {
+    looser_is_enough(:room(keep_bytes, keep_days - 1), :room(keep_bytes, days), files, needed_until)
+  }
+
   Suggestion { keep_bytes, keep_days }
 }
