@@ -85,6 +85,12 @@ pub fn of(history: History, summaries: Summaries) -> Losses {
   without(history, summaries, history.prunings.size)
 }
 
+pub spec fn is_in_order(lost_at: [Step]) -> Bool {
+  every j in 0..lost_at.size {
+    every i in 0..j { not lost_at[j].is_before(lost_at[i]) }
+  }
+}
+
 // Returns the step at which each message is lost. The list stops before those that never are.
 pub fn steps(history: History, summaries: Summaries) -> List<Step> {
   claim every message in 0..history.message_count {
@@ -93,8 +99,12 @@ pub fn steps(history: History, summaries: Summaries) -> List<Step> {
     }
   }
 
+  claim is_in_order(result)
+
   var lost_at = List<Step>()
   for index, pruning in history.prunings {
+    invariant is_in_order(lost_at)
+
     // So far, each message has the step of the first pruning that left it lost.
     invariant every message, step in lost_at {
       any earlier in 0..index {

@@ -119,6 +119,17 @@ fn run(options: Options) -> Bool {
   claim before old_logger.replay(_, _, _) { make_twin_folders returned _ }
   claim before new_logger.replay(_, _, _) { make_twin_folders returned _ }
 
+  // With --protect, it passes just when the verdict does.
+  claim if succeeds {
+    if options.protect is some(level) {
+      any protection.judge(_, _, _, lowest) returned verdict {
+        lowest == level and result == verdict.passes()
+      }
+    } else {
+      result
+    }
+  }
+
   settings = Settings { max_bytes: options.old_max_bytes, backups: options.old_backups }
   policy = options.new_policy()
   check_out_name(options.out.setting())
@@ -151,6 +162,8 @@ fn run(options: Options) -> Bool {
 }
 
 fn main() -> u8 {
+  claim if run returned false { result == 3 }
+
   options = cli.read<Options>("rehearse") catch e { return cli.report(e) }
   has_passed = run(options) catch failure {
     return match failure {

@@ -46,6 +46,10 @@ fn early_losses(old_steps: [Step], new_steps: [Step]) -> List<EarlyLoss> {
     }
   }
 
+  claim every j in 0..result.size {
+    every i in 0..j { result[i].message < result[j].message }
+  }
+
   var early = List<EarlyLoss>()
   for message, by_new in new_steps {
     by_old = old_steps.get(message)
@@ -64,6 +68,14 @@ fn needed_until(
   accepted: [Accepted],
   lowest: Level,
 ) -> Size {
+  proved require losses.is_in_order(old_steps)
+  claim every position, later in history.files {
+    (position < result) == any message in file.first_message..file.end_message {
+      is_protected(accepted[message].message.level, lowest)
+        and later.started.is_before(old_steps.get(message))
+    }
+  }
+
   messages = accepted[file.first_message..file.end_message]
   last = messages.find_last_where(each => is_protected(each.message.level, lowest)) else return 0
   by_old = old_steps.get(file.first_message + last)
@@ -80,6 +92,30 @@ pub fn judge(before: Audited, after: Audited, accepted: [Accepted], lowest: Leve
       not is_protected(accepted[message].message.level, lowest)
         or losses.is_lost_by(before.history, before.summaries, step, message)
         or not losses.is_lost_by(after.history, after.summaries, step, message)
+    }
+  }
+
+  // The list has just the protected messages that the old logger still had when the new policy lost
+  // them, in order and once each.
+  claim every message in 0..accepted.size {
+    (any loss in result.lost_early { loss.message == message })
+      == (is_protected(accepted[message].message.level, lowest) and any step: Step {
+        losses.is_lost_by(after.history, after.summaries, step, message)
+          and not losses.is_lost_by(before.history, before.summaries, step, message)
+      })
+  }
+
+  claim every j in 0..result.lost_early.size {
+    every i in 0..j { result.lost_early[i].message < result.lost_early[j].message }
+  }
+
+  // Each one's two steps are the first by which the loggers have lost it.
+  claim every loss in result.lost_early {
+    every step: Step {
+      losses.is_lost_by(after.history, after.summaries, step, loss.message)
+          == not step.is_before(loss.by_new)
+        and losses.is_lost_by(before.history, before.summaries, step, loss.message)
+          == not step.is_before(loss.by_old)
     }
   }
 
