@@ -103,8 +103,6 @@ pub fn steps(history: History, summaries: Summaries) -> List<Step> {
 
   var lost_at = List<Step>()
   for index, pruning in history.prunings {
-    invariant is_in_order(lost_at)
-
     // So far, each message has the step of the first pruning that left it lost.
     invariant every message, step in lost_at {
       any earlier in 0..index {

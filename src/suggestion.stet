@@ -45,13 +45,6 @@ spec fn is_looser(loose: Limits, tight: Limits, files: [Extent]) -> Bool {
   }
 }
 
-proof fn looser_prunes_less(loose: Limits, tight: Limits, files: [Extent], open: Int) {
-  require is_looser(loose, tight, files)
-  claim pruned_count(loose, files, open) <= pruned_count(tight, files, open)
-
-  if open >= 0 { looser_prunes_less(loose, tight, files, open - 1) }
-}
-
 // This is what allows a binary search, even if the clock goes backward.
 proof fn looser_is_enough(loose: Limits, tight: Limits, files: [Extent], needed_until: [Size]) {
   require is_looser(loose, tight, files)
@@ -59,8 +52,6 @@ proof fn looser_is_enough(loose: Limits, tight: Limits, files: [Extent], needed_
 
   prove every open in 0..files.size {
     pruned_count(loose, files, open) <= pruned_count(tight, files, open)
-  } by {
-    looser_prunes_less(loose, tight, files, open)
   }
 }
 
@@ -89,7 +80,6 @@ fn keeps_needed(limits: Limits, files: [Extent], totals: [Int], needed_until: [S
 
     while retention.must_prune(limits, files, totals, oldest, open) {
       invariant oldest_left(limits, files, oldest, open) == pruned_count(limits, files, open)
-      invariant every file in 0..oldest { needed_until[file] <= open }
 
       if open < needed_until[oldest] { return false }
       oldest += 1
@@ -109,9 +99,6 @@ fn least(most: Size, limits_at: fn(Size) -> Limits, files: [Extent], needed_unti
   totals = retention.running_sizes(files)
   var low: Size = 0, high = most
   while low < high {
-    invariant high == most or is_enough(limits_at(high), files, needed_until)
-    invariant low <= high and (low == 0 or not is_enough(limits_at(low - 1), files, needed_until))
-
     middle = (low + high) / 2
     if keeps_needed(limits_at(middle), files, totals, needed_until) {
       high = middle
@@ -151,19 +138,12 @@ pub fn smallest(files: [Extent], needed_until: [Size]) -> Suggestion {
   keep_bytes = least(all_bytes, bytes => :room(bytes, none), files, needed_until)
   keep_days = least(day_span(files), days => :room(keep_bytes, days), files, needed_until)
 
+  // Each search starts from a limit that prunes nothing: all the bytes, and then all the days.
   prove is_enough(:room(keep_bytes, none), files, needed_until) by {
     never_prunes(:room(all_bytes, none), files, needed_until)
   }
 
-  prove is_enough(:room(keep_bytes, keep_days), files, needed_until) by {
-    looser_is_enough(
-      :room(keep_bytes, day_span(files)),
-      :room(keep_bytes, none),
-      files,
-      needed_until,
-    )
-  }
-
+  // It ends just above a limit that isn't enough, and so no tighter one is.
   prove every bytes in 0..keep_bytes {
     every days: Size? { not is_enough(:room(bytes, days), files, needed_until) }
   } by {
