@@ -3,7 +3,8 @@
 Before you change how logs are kept, find out which lines you'd lose. This command plays one script
 of messages and restarts through an old logger, written in C, and through a new rotation policy.
 They write real files in `DIR/old` and `DIR/new`, and a report says where those first differ and
-which lines only one of them kept.
+which lines only one of them kept. With `--protect`, it says whether the new limits are safe, and
+which ones would be.
 
 ## Running it
 It needs a C compiler to build. Keep the folder `main.foreign` beside the program.
@@ -55,15 +56,55 @@ DEBUG, INFO, WARN and ERROR. Blank lines, and lines that begin with `#`, are ski
 | `--new-max-bytes N` | The new policy's limit on a file | the old one |
 | `--new-keep-bytes N` | Its limit on all closed files together | old size x old backups |
 | `--new-keep-days N` | How many days before the open file's a closed file may be from | no limit |
+| `--protect LEVEL` | Fail if a message at this level or above is lost early | no verdict |
 
-It exits with 0 after a report, whatever was lost, with 2 if it refuses the options, the script or
-the folder, and with 1 if the rehearsal fails. A pipe that's closed early gives 141, and C code that
-crashes or can't be called gives 101.
+It exits with 0 after a report, whatever was lost, unless `--protect` finds an early loss, which
+gives 3. It exits with 2 if it refuses the options, the script or the folder, and with 1 if the
+rehearsal fails. A pipe that's closed early gives 141, and C code that crashes or can't be called
+gives 101.
 
 The script is held in memory: two million messages (100 MB) took 20 seconds and 800 MB. Thousands of
 kept files make both loggers slow. The old one renames every backup at each rotation, so keeping
 4,000 took 80 seconds. The new one looks at every file at each restart, so 4,000 days with a restart
 in each took 8 seconds.
+
+## Approving new limits
+`--protect LEVEL` protects the messages at that level or above, in the order DEBUG, INFO, WARN,
+ERROR. A message is *lost early* if the new policy loses it strictly sooner than the old logger,
+even if both have lost it by the end.
+
+    tmp/main examples/crash_loop.txt --out tmp/crash --old-backups 3 --new-keep-days 2 --protect WARN
+
+The report then ends with this, in place of its three lists of losses:
+
+    Lost early at WARN or above: 2 messages
+      line 3: 2027-03-02 03:15:00 ERROR disk failed  (new: line 7, old: line 9)
+      line 4: 2027-03-02 03:20:00 WARN  running on one disk  (new: line 7, old: line 9)
+
+      level  messages  old lost  new lost  lost early
+      DEBUG         1         0         0           0
+      INFO          5         2         1           1
+      WARN          1         1         1           1
+      ERROR         1         1         1           1
+
+    Smallest limits that pass: --new-keep-bytes 160 --new-keep-days 3
+    FAIL
+
+- The list has each protected message that was lost early, and when each logger lost it: at a script
+  line, at the script's `end`, or `never`.
+- The table has all four levels, protected or not. "old lost" and "new lost" are as of the end.
+- The bytes are the fewest that pass with no limit on days, and the days are the fewest that pass
+  with those bytes. They hold for this script, these two file sizes and this many old backups, and
+  don't depend on the two keep limits that you gave.
+- The last line is `PASS`, with exit code 0, if the list is empty, or else `FAIL`, with exit code 3.
+
+So this one passes:
+
+    tmp/main examples/crash_loop.txt --out tmp/safe --old-backups 3 --protect WARN \
+      --new-keep-bytes 160 --new-keep-days 3
+
+The option changes nothing in the two folders. On two million messages, nearly all lost early, it
+added half a second and 200 MB.
 
 ## The two loggers
 Both format their lines with legacy/logline.c.
@@ -105,6 +146,19 @@ audit below checks against its folder. Putting their answers into words is only 
   pruned, and the first line that's said to differ is the first that does. Each is found if there is
   one.
 
+These are about `--protect`. The first three go by the same records, and the same meaning of "lost".
+Handing over the right records, and putting the answers into words, are only tested.
+- The verdict is a pass just when, after every script line and at the end, the new policy still had
+  every protected message that the old logger had. A report with a failing verdict exits with 3.
+- The list has just the protected messages that were lost early, once each and in order, with the
+  first moment by which each logger had lost them.
+- One of the new policy's files is counted as needed at the start of another just when the old
+  logger still has one of its protected messages then.
+- Given each file's size and day, and how long it's needed, the audit's rule for pruning keeps every
+  file long enough under the suggested limits. It doesn't with fewer bytes, whatever the days, or
+  with those bytes and fewer days, even if the clock goes backward. That a real rerun then passes or
+  fails is only tested.
+
 Neither logger is started unless this run found that `old` and `new` were both missing. That those
 are the folders which the loggers get, and that two runs at the same time can't both find them
 missing, are only tested.
@@ -134,6 +188,9 @@ word for when it pruned, which a test compares with the old logger's folder afte
   scripts compare each logger's folder with a plain model (src/models.tests).
 - The report's wording. Generated scripts and options compare each of its sections with the models,
   and with what can be read in the folders.
+- With `--protect`, the table of levels, that a pass exits with 0, and that the folders are the same
+  as without it. Generated scripts are also rerun with the suggested limits, and with one byte or
+  one day less.
 - That picking a file to prune stays quick, even among a million.
 - What the command says after an I/O error in either logger, and that it leaves an earlier or a
   simultaneous rehearsal alone.
