@@ -1,7 +1,10 @@
 # Notes
 
 ## Open questions
-None.
+- Should a quiet file be pruned while an older file is still kept for its ERROR? The ticket for
+  `--new-keep-error-days` says that the other files still go by `--new-keep-days`, but SPEC.md says
+  that pruning always takes the oldest closed file first (rule 2). None of the ticket's cases has
+  such a file. For now rule 2 wins, so the quiet file waits, and takes up room while it does.
 
 ## Rules that must always hold
 They bind the old logger too. It differs from the new policy only in when it rotates, how it reports
@@ -17,8 +20,15 @@ repeats and how much it prunes.
 7. A rehearsal never changes the files of an earlier one.
 8. PASS means that after every script line, and at the end, the new policy still had every protected
    message that the old logger had.
-9. A rerun with the suggested limits passes. With one byte less, or one day less, it fails.
+9. A rerun with the suggested limits, and the same `--new-keep-error-days`, passes. With one byte
+   less, or one day less, it fails.
 10. `--protect` never changes what's in the two folders.
+11. A file with an ERROR is never pruned for its age while it's within `--new-keep-error-days`,
+    whatever restarts came in between.
+12. After every script line, the new policy's closed files together are within `--new-keep-bytes`,
+    whether or not they hold an ERROR.
+13. `--new-keep-error-days` never shortens a file's life. If it's at most `--new-keep-days`, or
+    there's no limit on days, it changes nothing in the folders.
 
 ## Other rules
 - A restart is a clean stop and a new start. Each logger writes its pending count, and then forgets
@@ -27,6 +37,12 @@ repeats and how much it prunes.
 - A script line that looks like a count, such as `last message repeated 2 times`, is one message.
 - The oldest file is the one that was started first, whatever its date. So one that's dated in the
   future holds up all pruning by age until it's pruned for room.
+- A file holds an ERROR if it has a message of that level, or a `REPEAT` line that counts such
+  messages. The word in another level's text doesn't count. The whole file is kept.
+- While a file is kept for its ERROR, so are all the files after it. Once it's pruned, those that
+  are too old go with it.
+- `--new-keep-error-days` takes the same values as `--new-keep-days`, including 0. Any other is
+  refused before any log is written.
 - With `--new-keep-days`, one far-future date may prune every closed file.
 - A message is lost if its file was pruned, or if all that's left is an old-style count whose
   message was pruned. A repeat whose count and text both survive is kept, though its own time isn't.
@@ -38,8 +54,9 @@ repeats and how much it prunes.
   Any other value, even `warn`, is refused before any log is written. The run fails, with exit
   code 3, just when a protected message is lost early.
 - The suggested bytes are the fewest that pass with no limit on days, and the days are the fewest
-  that pass with those bytes. Both may be 0. They go by the run's file sizes and old backups, and
-  not by its two keep limits. Finding them writes no files, and doesn't make a run much slower.
+  that pass with those bytes. Both may be 0. They go by the run's file sizes, old backups and
+  `--new-keep-error-days`, and not by its `--new-keep-bytes` or `--new-keep-days`. Finding them
+  writes no files, and doesn't make a run much slower.
 - A repeat has the same level and text as the message before it. A restart ends a run of repeats.
 - The clock may go backward, and any change of day starts a file.
 - Files are started and pruned only when a line is written, so none is ever empty.
