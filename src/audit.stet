@@ -86,11 +86,17 @@ fn check_entry(entry: Entry, summaries: Summaries, accepted: [Accepted]) {
   }
 }
 
-// A file is from the day that its first line gives.
-fn extent_of(file: LogFile) -> Extent {
+// A file is from the day that its first line gives. Its levels are taken from the script, so that a
+// logger which misreads its own lines is caught.
+fn extent_of(file: LogFile, accepted: [Accepted]) -> Extent {
   first = file.entries.first() else fail Violation.empty_file
   day = time.Date.parse(first.written.line.first_bytes(date_size)) else fail Violation.wrong_line
-  Extent { day: day.day_number(), size: file.entries.sum(entry => entry.written.line.size) }
+  messages = accepted[file.first_message..file.end_message]
+  Extent {
+    day: day.day_number(),
+    size: file.entries.sum(entry => entry.written.line.size),
+    holds_error: messages.any(each => each.message.level is :error),
+  }
 }
 
 fn check_pruning(history: History, extents: [Extent], limits: Limits) {
@@ -142,7 +148,7 @@ pub fn check(
     for entry in file.entries { check_entry(entry, terms.summaries, accepted) }
   }
 
-  extents = history.files.map(file => extent_of(file))
+  extents = history.files.map(file => extent_of(file, accepted))
   check_pruning(history, extents, terms.limits)
   check_folder(history, stored)
   Audited {

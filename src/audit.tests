@@ -100,15 +100,29 @@ test "pruning the newer file, or overwriting one, is caught" {
 
 test "a restart that removes a file which should be kept is caught, even if it calls that pruning" {
   changes = [wrote(first), wrote(summary, 1), :started(:restart), :pruned, wrote(last)]
-  limits = each(Limits.count(1), Limits.room(first.size + summary.size, 0))
+  limits = each(Limits.count(1), Limits.room(first.size + summary.size, 0, 0))
   expect audit(changes, [last], limits) fails :pruned_too_much
 }
 
 test "a file that's kept beyond the limits is caught" {
-  limits = each(Limits.count(0), Limits.room(first.size + summary.size - 1, none))
+  limits = each(Limits.count(0), Limits.room(first.size + summary.size - 1, none, 0))
   expect audit(two_files(), [first + summary, last], limits) fails :kept_too_much
 }
 
 test "an empty file, which would use up a backup, is caught" {
   expect audit(two_files() + [:started(:restart), :pruned], [last, ""]) fails :empty_file
+}
+
+test "a file holds an ERROR if a line of it stands for one, whatever the others say" {
+  accepted = accepted_messages(script.parse("""
+    2027-01-06 09:00:00 INFO a
+    2027-01-06 09:00:01 ERROR a
+    2027-01-06 09:00:02 ERROR a
+    2027-01-06 09:00:03 WARN ERROR a
+    """))
+  count = "2027-01-06 09:00:02 REPEAT 1 more: ERROR a\n"
+  var history = History.new()
+  history.record(:end, [:started(:first_line), wrote(accepted[0].line), wrote(accepted[1].line)])
+  history.record(:end, [:started(:size), wrote(count, 1), :started(:size), wrote(accepted[3].line)])
+  expect history.files.map(file => extent_of(file, accepted).holds_error) == [true, true, false]
 }

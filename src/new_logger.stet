@@ -15,7 +15,7 @@ pub const folder_name = "new"
 type Logger { policy: Policy, repeats: Repeats, rotation: Rotation, file: io.File? }
 
 pub fn terms(policy: Policy) -> Terms {
-  Terms { summaries: :count_and_message, limits: :room(policy.keep_bytes, policy.keep_days) }
+  Terms { summaries: :count_and_message, limits: :room(policy.keep_bytes, policy.keep_days, 0) }
 }
 
 // The name holds all that a restart needs to know, apart from the size.

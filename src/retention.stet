@@ -3,11 +3,11 @@ import time
 import ./history { Pruning }
 
 pub type Limits =
-  | count(backups: Size)                      // the old logger's
-  | room(keep_bytes: Size, keep_days: Size?)  // the new policy's
+  | count(backups: Size)                                             // the old logger's
+  | room(keep_bytes: Size, keep_days: Size?, keep_error_days: Size)  // the new policy's
 
 // All that the limits ask of a file.
-pub data Extent { day: time.DayNumber, size: Size }
+pub data Extent { day: time.DayNumber, size: Size, holds_error: Bool }
 
 pub type Verdict = within_limits | pruned_too_much | kept_too_much
 
@@ -15,8 +15,12 @@ pub type Verdict = within_limits | pruned_too_much | kept_too_much
 pub spec fn is_over(limits: Limits, files: [Extent], oldest: Int, open: Int) -> Bool {
   0 <= oldest < open < files.size and match limits {
     :count(backups) => files[oldest..open].size > backups
-    :room(keep_bytes, keep_days) => files[oldest..open].sum(file => file.size) > keep_bytes
-      or (keep_days is some(days) and files[open].day - files[oldest].day > days)
+    :room(keep_bytes, keep_days, keep_error_days) => {
+      age = files[open].day - files[oldest].day
+      is_spared = files[oldest].holds_error and age <= keep_error_days
+      files[oldest..open].sum(file => file.size) > keep_bytes
+        or (keep_days is some(days) and age > days and not is_spared)
+    }
   }
 }
 
@@ -40,8 +44,12 @@ pub fn must_prune(limits: Limits, files: [Extent], totals: [Int], oldest: Int, o
   if not (0 <= oldest < open < files.size) { return false }
   match limits {
     :count(backups) => open - oldest > backups
-    :room(keep_bytes, keep_days) => totals[open] - totals[oldest] > keep_bytes
-      or (keep_days is some(days) and files[open].day - files[oldest].day > days)
+    :room(keep_bytes, keep_days, keep_error_days) => {
+      if totals[open] - totals[oldest] > keep_bytes { return true }
+      days = keep_days else return false
+      max_age = if files[oldest].holds_error { max(days, keep_error_days) } else { days }
+      files[open].day - files[oldest].day > max_age
+    }
   }
 }
 

@@ -123,37 +123,42 @@ fn day_span(files: [Extent]) -> Size {
 
 pub fn smallest(files: [Extent], needed_until: [Size]) -> Suggestion {
   require needed_until.size == files.size
-  claim is_enough(:room(result.keep_bytes, result.keep_days), files, needed_until)
+  claim is_enough(:room(result.keep_bytes, result.keep_days, 0), files, needed_until)
 
   // No fewer bytes will do, whatever the days, and no fewer days will do with those bytes.
   claim every bytes in 0..result.keep_bytes {
-    every days: Size? { not is_enough(:room(bytes, days), files, needed_until) }
+    every days: Size? { not is_enough(:room(bytes, days, 0), files, needed_until) }
   }
 
   claim every days in 0..result.keep_days {
-    not is_enough(:room(result.keep_bytes, days), files, needed_until)
+    not is_enough(:room(result.keep_bytes, days, 0), files, needed_until)
   }
 
   all_bytes = files.sum(file => file.size)
-  keep_bytes = least(all_bytes, bytes => :room(bytes, none), files, needed_until)
-  keep_days = least(day_span(files), days => :room(keep_bytes, days), files, needed_until)
+  keep_bytes = least(all_bytes, bytes => :room(bytes, none, 0), files, needed_until)
+  keep_days = least(day_span(files), days => :room(keep_bytes, days, 0), files, needed_until)
 
   // Each search starts from a limit that prunes nothing: all the bytes, and then all the days.
-  prove is_enough(:room(keep_bytes, none), files, needed_until) by {
-    never_prunes(:room(all_bytes, none), files, needed_until)
+  prove is_enough(:room(keep_bytes, none, 0), files, needed_until) by {
+    never_prunes(:room(all_bytes, none, 0), files, needed_until)
   }
 
   // It ends just above a limit that isn't enough, and so no tighter one is.
   prove every bytes in 0..keep_bytes {
-    every days: Size? { not is_enough(:room(bytes, days), files, needed_until) }
+    every days: Size? { not is_enough(:room(bytes, days, 0), files, needed_until) }
   } by {
-    looser_is_enough(:room(keep_bytes - 1, none), :room(bytes, days), files, needed_until)
+    looser_is_enough(:room(keep_bytes - 1, none, 0), :room(bytes, days, 0), files, needed_until)
   }
 
   prove every days in 0..keep_days {
-    not is_enough(:room(keep_bytes, days), files, needed_until)
+    not is_enough(:room(keep_bytes, days, 0), files, needed_until)
   } by {
-    looser_is_enough(:room(keep_bytes, keep_days - 1), :room(keep_bytes, days), files, needed_until)
+    looser_is_enough(
+      :room(keep_bytes, keep_days - 1, 0),
+      :room(keep_bytes, days, 0),
+      files,
+      needed_until,
+    )
   }
 
   Suggestion { keep_bytes, keep_days }

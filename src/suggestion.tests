@@ -2,7 +2,10 @@ import time
 
 // Each triple is a file's day, its size and the first open file at which it may go.
 fn limits_for(files: [(time.DayNumber, Size, Size)]) -> (Size, Size) {
-  found = smallest(files.map(((day, size, _)) => Extent { day, size }), files.map(file => file.2))
+  found = smallest(
+    files.map(((day, size, _)) => Extent { day, size, holds_error: false }),
+    files.map(file => file.2),
+  )
   (found.keep_bytes, found.keep_days)
 }
 
