@@ -121,6 +121,14 @@ pub fn new_files(policy: Policy, events: [Event]) -> List<(Cause, Text)> {
   files
 }
 
+fn holds_error(contents: Str) -> Bool {
+  contents.lines().any(line => {
+    (before, after) = line[20..].cut_text(" more: ")
+    before.starts_with("ERROR ")
+      or (before.starts_with("REPEAT ") and (after else "").starts_with("ERROR "))
+  })
+}
+
 // For each file that the new policy prunes, returns the position of the one that pushes it out.
 pub fn new_prunings(policy: Policy, events: [Event]) -> List<Int> {
   files = new_files(policy, events)
@@ -130,7 +138,9 @@ pub fn new_prunings(policy: Policy, events: [Event]) -> List<Int> {
       closed = files[prunings.size..open]
       age = time.days_between(day_of(closed[0].1), day_of(files[open].1))
       closed_bytes = closed.sum(file => file.1.size)
-      if closed_bytes <= policy.keep_bytes and age <= (policy.keep_days else age) { break }
+      is_young = age <= (policy.keep_days else age)
+        or (holds_error(closed[0].1) and age <= policy.keep_error_days)
+      if closed_bytes <= policy.keep_bytes and is_young { break }
       prunings.push(open)
     }
   }

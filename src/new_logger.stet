@@ -11,14 +11,24 @@ import ./script { Event }
 
 pub const folder_name = "new"
 
-// One run of the logger. `file` is the rotation's open file.
-type Logger { policy: Policy, repeats: Repeats, rotation: Rotation, file: io.File? }
-
-pub fn terms(policy: Policy) -> Terms {
-  Terms { summaries: :count_and_message, limits: :room(policy.keep_bytes, policy.keep_days, 0) }
+// One run of the logger. `file` is the rotation's open file, and `error_file` is the number of the
+// last closed file in which this run found an ERROR.
+type Logger {
+  policy: Policy,
+  repeats: Repeats,
+  rotation: Rotation,
+  file: io.File?,
+  error_file: Int? = none,
 }
 
-// The name holds all that a restart needs to know, apart from the size.
+pub fn terms(policy: Policy) -> Terms {
+  Terms {
+    summaries: :count_and_message,
+    limits: :room(policy.keep_bytes, policy.keep_days, policy.keep_error_days),
+  }
+}
+
+// The name holds all that a restart needs to know, apart from the size and any ERROR.
 fn file_name(file: LogFile) -> Text { "app-{file.number.zero_pad(6)}-{file.day}.log" }
 
 // Returns none for a name that the logger wouldn't have made.
@@ -35,6 +45,12 @@ fn format(record: Record) -> Line {
   message = record.message
   count = record.repeats else return LineFormat.format(record.at, message.level.label, message.text)
   LineFormat.format(record.at, "REPEAT", "{count} more: {message.level.label} {message.text}")
+}
+
+// Whether a line that `format` made is an ERROR, or a summary of some.
+fn is_error(line: [u8]) -> Bool {
+  label = line.words().get(2)
+  (if label == "REPEAT" { line.words().get(5) } else { label }) == "ERROR"
 }
 
 // Starts from nothing but what's in the folder, and carries on with the newest file.
@@ -54,7 +70,8 @@ fn Logger.write(edit self, folder: io.Folder, records: [Record]) -> List<Change>
   var changes = List<Change>()
   for record in records {
     line = format(record)
-    if @rotation.place_line(@policy, time.date(record.at), line.size) is some(cause) {
+    started = @rotation.place_line(@policy, time.date(record.at), line.size)
+    if started is some(cause) {
       open = @rotation.open else panic("place_line leaves a file open")
       @close_file()
       @file = folder.create_new(file_name(open), replacing: none)
@@ -65,13 +82,25 @@ fn Logger.write(edit self, folder: io.Folder, records: [Record]) -> List<Change>
     file.add(line)
     changes.push(:wrote(Written { line, repeats: record.repeats }))
 
-    while @rotation.prune_one(@policy) is some(oldest) {
+    // The closed files' total and their ages only change when a file is started.
+    if started is none { continue }
+    while @rotation.prune_one(@policy, @finds_error(folder)) is some(oldest) {
       folder.remove(file_name(oldest), durable: false)
       changes.push(:pruned)
     }
   }
 
   changes
+}
+
+// Looks for an ERROR in the oldest closed file, if one would save it. It goes by what's on the
+// disk, so a restart makes no difference, and reads a file at most once in a run.
+fn Logger.finds_error(edit self, folder: io.Folder) -> Bool {
+  oldest = @rotation.file_in_doubt(@policy) else return false
+  if @error_file == oldest.number { return true }
+  holds_error = folder.read(file_name(oldest)).split('\n').any(line => is_error(line))
+  if holds_error { @error_file = oldest.number }
+  holds_error
 }
 
 fn Logger.close_file(edit self) {
@@ -91,6 +120,7 @@ pub fn replay(folder: io.Folder, policy: Policy, events: [Event]) -> History {
   // can't replace, rename or shorten a file.
   claim never uses files except [
     io.Folder.list,
+    io.Folder.read,
     io.Folder.open_to_write,
     io.Folder.create_new,
     io.File.add,

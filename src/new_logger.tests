@@ -60,14 +60,53 @@ test "a full disk is a failure" {
   }
 }
 
-test "any script leaves the files that the model does, and passes the audit" (
-  moves: List<samples.Move>,
-  max_bytes: samples.FileLimit,
-  keep_bytes: samples.Room,
-  keep_days: samples.Days?,
-) {
-  policy = Policy { max_bytes, keep_bytes, keep_days }
-  events = samples.events(moves)
+test is_error {
+  "2027-01-06 09:00:00 ERROR a"       => true
+  "2027-01-06 09:00:00 ERROR "        => true
+  "2027-01-06 09:00:00 REPEAT 12 more: ERROR a" => true
+  "2027-01-06 09:00:00 REPEAT 1 more: ERROR " => true
+  "2027-01-06 09:00:00 WARN  ERROR a" => false
+  "2027-01-06 09:00:00 INFO  2 more: ERROR a" => false
+  "2027-01-06 09:00:00 INFO  REPEAT 2 more: ERROR a" => false
+  "2027-01-06 09:00:00 REPEAT 2 more: INFO ERROR a" => false
+  "2027-01-06 09:00:00 REPEAT 2 more: INFO 2 more: ERROR a" => false
+  ""                                  => false
+}
+
+const longer_for_errors = Policy { ..roomy, keep_days: 1, keep_error_days: 7 }
+
+test "a file is kept for its ERROR, wherever the restarts come" {
+  var source = ""
+  for line in [
+    "2027-01-01 09:00:00 INFO a",
+    "2027-01-02 09:00:00 INFO b",
+    "2027-01-02 09:00:00 ERROR c",
+    "2027-01-02 09:00:00 INFO d",
+    "2027-01-05 09:00:00 INFO e",
+    "2027-01-09 09:00:00 INFO f",
+  ] {
+    source.add("{line}\n")
+    if each(false, true) { source.add("{line[..19]} restart\n") }
+  }
+
+  expect files_after(longer_for_errors, script.parse(source)).map(file => copy file.0)
+    == ["app-000002-2027-01-02.log", "app-000003-2027-01-05.log", "app-000004-2027-01-09.log"]
+}
+
+test "a count of ERRORs keeps its file after the first of them was pruned for room" {
+  events = script.parse("""
+    2027-01-01 09:00:00 ERROR a
+    2027-01-01 09:00:01 ERROR a
+    2027-01-01 09:00:02 restart
+    2027-01-08 09:00:00 INFO b
+    """)
+  expect files_after(Policy { ..longer_for_errors, max_bytes: 1, keep_bytes: 50 }, events) == [
+    ("app-000002-2027-01-01.log", "2027-01-01 09:00:01 REPEAT 1 more: ERROR a\n"),
+    ("app-000003-2027-01-08.log", "2027-01-08 09:00:00 INFO  b\n"),
+  ]
+}
+
+fn expect_as_modeled(policy: Policy, events: [Event]) {
   folder = io.Folder.open_or_create("new")
   history = replay(folder, policy, events)
   stored = stored_files(folder)
@@ -75,4 +114,28 @@ test "any script leaves the files that the model does, and passes the audit" (
     == models.new_folder(policy, events)
   expect audit.check(history, terms(policy), audit.accepted_messages(events), stored).names.size
     == stored.size
+}
+
+test "any script leaves the files that the model does, and passes the audit" (
+  moves: List<samples.Move>,
+  max_bytes: samples.FileLimit,
+  keep_bytes: samples.Room,
+  keep_days: samples.Days?,
+  keep_error_days: samples.Days,
+) {
+  expect_as_modeled(
+    Policy { max_bytes, keep_bytes, keep_days, keep_error_days },
+    samples.events(moves),
+  )
+}
+
+// Few of the limits above leave a file's fate to its ERROR, so these do.
+test "the same holds when files with an ERROR have far more days" (
+  moves: List<samples.Move>,
+  max_bytes: samples.FileLimit,
+) {
+  expect_as_modeled(
+    Policy { ..longer_for_errors, max_bytes, keep_error_days: 14 },
+    samples.events(moves),
+  )
 }

@@ -6,9 +6,10 @@ import time
 import ./changes { Cause }
 
 pub data Policy {
-  max_bytes: Int,    // the limit on one file
-  keep_bytes: Size,  // the limit on all the closed files together
-  keep_days: Size?,  // how many days before the open file's a closed file may be from
+  max_bytes: Int,             // the limit on one file
+  keep_bytes: Size,           // the limit on all the closed files together
+  keep_days: Size?,           // how many days before the open file's a closed file may be from
+  keep_error_days: Size = 0,  // the same for a file that holds an ERROR, if it's more
 }
 
 pub data LogFile { number: Int, day: time.Date, size: Size }
@@ -103,8 +104,38 @@ pub fn Rotation.place_line(edit self, policy: Policy, day: time.Date, line_size:
   cause
 }
 
+// Whether the closed files take too much room, or the oldest is too old. `holds_error` is about the
+// oldest.
+spec fn Rotation.is_over(self, policy: Policy, holds_error: Bool) -> Bool {
+  @closed.items().sum(file => file.size) > policy.keep_bytes
+    or (@closed.items().first() is some(oldest)
+      and @open is some(open)
+      and policy.keep_days is some(days)
+      and open.day.day_number() - oldest.day.day_number() > days
+      and (not holds_error
+        or open.day.day_number() - oldest.day.day_number() > policy.keep_error_days))
+}
+
+fn Rotation.must_prune(self, policy: Policy, holds_error: Bool) -> Bool {
+  if @closed_bytes > policy.keep_bytes { return true }
+  (some(oldest), some(open), some(days)) =
+    (@closed.first(), @open, policy.keep_days) else return false
+  max_age = if holds_error { max(days, policy.keep_error_days) } else { days }
+  time.days_between(oldest.day, open.day) > max_age
+}
+
+// Returns the oldest closed file, if it's to be kept or pruned by whether it holds an ERROR.
+pub fn Rotation.file_in_doubt(self, policy: Policy) -> LogFile? {
+  claim (result is none) == (@is_over(policy, true) == @is_over(policy, false))
+  claim result is none or result == @closed.items().first()
+
+  if @must_prune(policy, true) == @must_prune(policy, false) { return none }
+  @closed.first()
+}
+
 // Forgets and returns the next file to remove, or returns none if the rest should be kept.
-pub fn Rotation.prune_one(edit self, policy: Policy) -> LogFile? {
+// `holds_error` is about the oldest closed file, and only matters if that's in doubt.
+pub fn Rotation.prune_one(edit self, policy: Policy, holds_error: Bool) -> LogFile? {
   // It takes the oldest closed file, and leaves all the others.
   claim @open == old @open
   claim if result is some(pruned) {
@@ -114,18 +145,17 @@ pub fn Rotation.prune_one(edit self, policy: Policy) -> LogFile? {
     @closed.items() == old @closed.items()
   }
 
-  // A file is pruned just when the closed files take too much room, or the oldest is too old.
-  claim (result is not none)
-    == old (@closed.items().sum(file => file.size) > policy.keep_bytes
-      or (@closed.items().first() is some(oldest)
-        and @open is some(open)
-        and policy.keep_days is some(days)
-        and open.day.day_number() - oldest.day.day_number() > days))
+  claim (result is not none) == old @is_over(policy, holds_error)
+
+  // No ERROR keeps the closed files over their room, and while they fit, none goes within its days.
+  claim if result is none { @closed.items().sum(file => file.size) <= policy.keep_bytes }
+  claim if holds_error and result is some(pruned) and @open is some(open) {
+    open.day.day_number() - pruned.day.day_number() > policy.keep_error_days
+      or pruned.size + @closed.items().sum(file => file.size) > policy.keep_bytes
+  }
 
   oldest = try @closed.first()
-  open = try @open
-  is_too_old = policy.keep_days is some(days) and time.days_between(oldest.day, open.day) > days
-  if @closed_bytes <= policy.keep_bytes and not is_too_old { return none }
+  if not @must_prune(policy, holds_error) { return none }
   @closed_bytes -= oldest.size
   @closed.pop_front()
 }

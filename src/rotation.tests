@@ -1,4 +1,4 @@
-const limits = Policy { max_bytes: 100, keep_bytes: 150, keep_days: 2 }
+const limits = Policy { max_bytes: 100, keep_bytes: 150, keep_days: 2, keep_error_days: 5 }
 
 fn january(day: Int) -> time.Date {
   time.Date.of(2027, 1, day) else panic("January has that day")
@@ -29,9 +29,13 @@ test cause_for {
   [(6, 60)], 5, 1  => :day
 }
 
-fn numbers_pruned(files: [(Int, Size)]) -> List<Int> {
+// `errors` are the numbers of the files that hold an ERROR.
+fn numbers_pruned(files: [(Int, Size)], errors: [Int] = []) -> List<Int> {
   var rotation = with_files(files), numbers = List<Int>()
-  while rotation.prune_one(limits) is some(file) { numbers.push(file.number) }
+  while rotation.prune_one(limits, errors.has(numbers.size + 1)) is some(file) {
+    numbers.push(file.number)
+  }
+
   numbers
 }
 
@@ -46,6 +50,17 @@ test "closed files are pruned, oldest first, until they fit" {
 test "closed files are pruned once they're too old" {
   expect numbers_pruned([(3, 1), (4, 1), (6, 1)]) == [1]
   expect numbers_pruned([(3, 1), (4, 1), (31, 1)]) == [1, 2]
+}
+
+test "a file with an ERROR has more days, but no more room" {
+  expect numbers_pruned([(1, 1), (1, 1), (6, 1)], errors: [2]) == [1]
+  expect numbers_pruned([(1, 1), (1, 1), (7, 1)], errors: [2]) == [1, 2]
+  expect numbers_pruned([(1, 51), (1, 100), (6, 1)], errors: [1, 2]) == [1]
+}
+
+test "a quiet file waits behind one with an ERROR, and then goes with it" {
+  expect numbers_pruned([(1, 1), (2, 1), (6, 1)], errors: [1]).is_empty()
+  expect numbers_pruned([(1, 1), (2, 1), (7, 1)], errors: [1]) == [1, 2]
 }
 
 test "after the clock is set back, the file that was started first still goes first" {

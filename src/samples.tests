@@ -16,6 +16,9 @@ pub table Happening | words: Str {
   short             | "INFO a"
   short_again       | "INFO a"
   other_level       | "WARN a"
+  error             | "ERROR a"
+  error_again       | "ERROR a"
+  error_in_text     | "INFO 1 more: ERROR a"
   other_text        | "INFO b"
   escaped           | "INFO a\tb"
   long              | "INFO a message that is longer than the smaller limits on a file"
