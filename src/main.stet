@@ -122,7 +122,7 @@ fn run(options: Options) -> Bool {
   // With --protect, it passes just when the verdict does.
   claim if succeeds {
     if options.protect is some(level) {
-      any protection.judge(_, _, _, lowest) returned verdict {
+      any protection.judge(_, _, _, lowest, _) returned verdict {
         lowest == level and result == verdict.passes()
       }
     } else {
@@ -151,8 +151,11 @@ fn run(options: Options) -> Bool {
     })
   }
 
-  verdict =
-    options.protect.map(lowest => protection.judge(before.audited, after.audited, accepted, lowest))
+  verdict = options.protect.map(
+    lowest => protection.judge(
+      before.audited, after.audited, accepted, lowest, policy.keep_error_days,
+    )
+  )
   restart_count = events.count(event => event.action is :restart)
   io.with_stdout(add => add(report.text(before, after, accepted, restart_count, verdict))) catch e {
     fail Failure.failed("the report is incomplete: {e}")

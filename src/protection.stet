@@ -82,8 +82,15 @@ fn needed_until(
   history.files.partition_point(later => later.started.is_before(by_old))
 }
 
-// `lowest` is the lowest level that's protected.
-pub fn judge(before: Audited, after: Audited, accepted: [Accepted], lowest: Level) -> Verdict {
+// `lowest` is the lowest level that's protected. The suggested limits are for a rerun with these
+// `keep_error_days`.
+pub fn judge(
+  before: Audited,
+  after: Audited,
+  accepted: [Accepted],
+  lowest: Level,
+  keep_error_days: Size,
+) -> Verdict {
   require before.history.message_count == after.history.message_count == accepted.size
 
   // It passes just when the new policy always had every protected message that the old logger had.
@@ -133,7 +140,8 @@ pub fn judge(before: Audited, after: Audited, accepted: [Accepted], lowest: Leve
   lost_early = early.filter(loss => is_protected(accepted[loss.message].message.level, lowest))
   needs =
     after.history.files.map(file => needed_until(file, after.history, old_steps, accepted, lowest))
-  Verdict { lowest, lost_early, tallies, smallest: suggestion.smallest(after.extents, needs) }
+  smallest = suggestion.smallest(after.extents, needs, keep_error_days)
+  Verdict { lowest, lost_early, tallies, smallest }
 }
 
 fn count_at(level: Level, accepted: [Accepted]) -> Size {

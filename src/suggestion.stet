@@ -1,7 +1,7 @@
 // Finds the smallest limits under which the new policy keeps each file for as long as it's needed.
 //
-// Its limits on keeping don't change what it writes, so they can be tried on the days and sizes of
-// one run's files. `files[i]` has to be kept until `needed_until[i]` is the open file.
+// Its limits on keeping don't change what it writes, so they can be tried on the extents of one
+// run's files. `files[i]` has to be kept until `needed_until[i]` is the open file.
 import ./retention { Extent, Limits, is_over }
 
 pub data Suggestion { keep_bytes: Size, keep_days: Size }
@@ -121,41 +121,52 @@ fn day_span(files: [Extent]) -> Size {
   latest.day - earliest.day
 }
 
-pub fn smallest(files: [Extent], needed_until: [Size]) -> Suggestion {
+// `keep_error_days` is taken as given.
+pub fn smallest(files: [Extent], needed_until: [Size], keep_error_days: Size) -> Suggestion {
   require needed_until.size == files.size
-  claim is_enough(:room(result.keep_bytes, result.keep_days, 0), files, needed_until)
+  claim is_enough(:room(result.keep_bytes, result.keep_days, keep_error_days), files, needed_until)
 
   // No fewer bytes will do, whatever the days, and no fewer days will do with those bytes.
   claim every bytes in 0..result.keep_bytes {
-    every days: Size? { not is_enough(:room(bytes, days, 0), files, needed_until) }
+    every days: Size? {
+      not is_enough(:room(bytes, days, keep_error_days), files, needed_until)
+    }
   }
 
   claim every days in 0..result.keep_days {
-    not is_enough(:room(result.keep_bytes, days, 0), files, needed_until)
+    not is_enough(:room(result.keep_bytes, days, keep_error_days), files, needed_until)
   }
 
   all_bytes = files.sum(file => file.size)
-  keep_bytes = least(all_bytes, bytes => :room(bytes, none, 0), files, needed_until)
-  keep_days = least(day_span(files), days => :room(keep_bytes, days, 0), files, needed_until)
+  keep_bytes = least(all_bytes, bytes => :room(bytes, none, keep_error_days), files, needed_until)
+  keep_days =
+    least(day_span(files), days => :room(keep_bytes, days, keep_error_days), files, needed_until)
 
   // Each search starts from a limit that prunes nothing: all the bytes, and then all the days.
-  prove is_enough(:room(keep_bytes, none, 0), files, needed_until) by {
-    never_prunes(:room(all_bytes, none, 0), files, needed_until)
+  prove is_enough(:room(keep_bytes, none, keep_error_days), files, needed_until) by {
+    never_prunes(:room(all_bytes, none, keep_error_days), files, needed_until)
   }
 
   // It ends just above a limit that isn't enough, and so no tighter one is.
   prove every bytes in 0..keep_bytes {
-    every days: Size? { not is_enough(:room(bytes, days, 0), files, needed_until) }
+    every days: Size? {
+      not is_enough(:room(bytes, days, keep_error_days), files, needed_until)
+    }
   } by {
-    looser_is_enough(:room(keep_bytes - 1, none, 0), :room(bytes, days, 0), files, needed_until)
+    looser_is_enough(
+      :room(keep_bytes - 1, none, keep_error_days),
+      :room(bytes, days, keep_error_days),
+      files,
+      needed_until,
+    )
   }
 
   prove every days in 0..keep_days {
-    not is_enough(:room(keep_bytes, days, 0), files, needed_until)
+    not is_enough(:room(keep_bytes, days, keep_error_days), files, needed_until)
   } by {
     looser_is_enough(
-      :room(keep_bytes, keep_days - 1, 0),
-      :room(keep_bytes, days, 0),
+      :room(keep_bytes, keep_days - 1, keep_error_days),
+      :room(keep_bytes, days, keep_error_days),
       files,
       needed_until,
     )

@@ -1,11 +1,19 @@
 import time
 
-// Each triple is a file's day, its size and the first open file at which it may go.
-fn limits_for(files: [(time.DayNumber, Size, Size)]) -> (Size, Size) {
-  found = smallest(
-    files.map(((day, size, _)) => Extent { day, size, holds_error: false }),
-    files.map(file => file.2),
-  )
+// Each triple is a file's day, its size and the first open file at which it may go. `errors` says
+// which files hold an ERROR.
+fn limits_for(
+  files: [(time.DayNumber, Size, Size)],
+  errors: [Int] = [],
+  keep_error_days: Size = 0,
+) -> (Size, Size) {
+  extents = List.filled_by(files.size, i => Extent {
+    day: files[i].0,
+    size: files[i].1,
+    holds_error: errors.has(i),
+  })
+
+  found = smallest(extents, files.map(file => file.2), keep_error_days)
   (found.keep_bytes, found.keep_days)
 }
 
@@ -33,4 +41,16 @@ test "a file from the future shields those behind it, until it's pruned for room
 
 test "the clock may jump from its first day to its last" {
   expect limits_for([(-719_528, 10, 2), (2_932_896, 10, 2)]) == (10, 3_652_424)
+}
+
+test "a file that's kept long enough for its ERROR needs no other days, but still needs room" {
+  files: List<(time.DayNumber, Size, Size)> = [(0, 10, 2), (7, 10, 0)]
+  expect limits_for(files, errors: [0], keep_error_days: 7) == (10, 0)
+  expect limits_for(files, errors: [0], keep_error_days: 6) == (10, 7)
+  expect limits_for(files, errors: [1], keep_error_days: 7) == (10, 7)
+}
+
+test "a file with an ERROR shields those behind it, until it's pruned for room" {
+  expect limits_for([(0, 10, 3), (1, 10, 3), (7, 10, 0)], [0], 7) == (20, 0)
+  expect limits_for([(0, 10, 0), (1, 10, 3), (7, 10, 0)], [0], 7) == (10, 6)
 }
