@@ -56,6 +56,7 @@ DEBUG, INFO, WARN and ERROR. Blank lines, and lines that begin with `#`, are ski
 | `--new-max-bytes N` | The new policy's limit on a file | the old one |
 | `--new-keep-bytes N` | Its limit on all closed files together | old size x old backups |
 | `--new-keep-days N` | How many days before the open file's a closed file may be from | no limit |
+| `--new-keep-error-days N` | The same for a file that holds an ERROR, if it's more | 0 |
 | `--protect LEVEL` | Fail if a message at this level or above is lost early | no verdict |
 
 It exits with 0 after a report, whatever was lost, unless `--protect` finds an early loss, which

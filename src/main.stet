@@ -31,6 +31,7 @@ data Options {
   new_max_bytes: FileLimit?,  // the new policy's limit on a file (default: the old one)
   new_keep_bytes: Size?,  // its limit on all closed files (default: old max bytes x old backups)
   new_keep_days: Size?,  // its limit on a closed file's age (default: none)
+  new_keep_error_days: Size = 0,  // a longer limit on the age of a file that holds an ERROR
   protect: Level?,  // fail if a message at this level or above is lost early
 }
 
@@ -50,7 +51,12 @@ fn Options.new_policy(self) -> Policy {
       "the old limits are too large to be a default, so give --new-keep-bytes"
     )
 
-  Policy { max_bytes: @new_max_bytes else @old_max_bytes, keep_bytes, keep_days: @new_keep_days }
+  Policy {
+    max_bytes: @new_max_bytes else @old_max_bytes,
+    keep_bytes,
+    keep_days: @new_keep_days,
+    keep_error_days: @new_keep_error_days,
+  }
 }
 
 // C gets the folder's name as text, and its sandbox doesn't allow a line break in one.
@@ -119,11 +125,13 @@ fn run(options: Options) -> Bool {
   claim before old_logger.replay(_, _, _) { make_twin_folders returned _ }
   claim before new_logger.replay(_, _, _) { make_twin_folders returned _ }
 
-  // With --protect, it passes just when the verdict does.
+  // With --protect, it passes just when the verdict does, which is given this run's options.
   claim if succeeds {
     if options.protect is some(level) {
-      any protection.judge(_, _, _, lowest, _) returned verdict {
-        lowest == level and result == verdict.passes()
+      any protection.judge(_, _, _, lowest, keep_error_days) returned verdict {
+        lowest == level
+          and keep_error_days == options.new_keep_error_days
+          and result == verdict.passes()
       }
     } else {
       result

@@ -480,16 +480,19 @@ test "the report's difference, files, totals and losses are what can be read in 
   new_max_bytes: samples.FileLimit?,
   keep_bytes: samples.Room?,
   keep_days: samples.Days?,
+  keep_error_days: samples.Days?,
 ) with scenarios {
   var options = "--old-max-bytes {max_bytes} --old-backups {backups}"
   if new_max_bytes is some(limit) { options.add(" --new-max-bytes {limit}") }
   if keep_bytes is some(limit) { options.add(" --new-keep-bytes {limit}") }
   if keep_days is some(limit) { options.add(" --new-keep-days {limit}") }
+  if keep_error_days is some(limit) { options.add(" --new-keep-error-days {limit}") }
 
   policy = Policy {
     max_bytes: new_max_bytes else max_bytes,
     keep_bytes: keep_bytes else (max_bytes * backups),
     keep_days,
+    keep_error_days: keep_error_days else 0,
   }
 
   expect_true_report(samples.source(moves), options, Settings { max_bytes, backups }, policy)
@@ -623,6 +626,7 @@ fn suggested_limits(report: Str) -> (Int, Int) {
 fn expect_true_verdict(source: Str, settings: Settings, policy: Policy, lowest: Int) {
   events = script.parse(source)
   options = "{size_options(settings, policy)} {keep_options(policy.keep_bytes, policy.keep_days)}"
+    + " --new-keep-error-days {policy.keep_error_days}"
   with_script(source, () => {
     outcome = run_command("script --out out {options} --protect {levels[lowest]}")
     expect old_folder() == models.old_folder(settings, events)
@@ -655,13 +659,14 @@ test "the verdict goes by what each logger still had after every line" (
   max_bytes: samples.FileLimit,
   keep_bytes: samples.Room,
   keep_days: samples.Days?,
+  keep_error_days: samples.Days,
   lowest: LevelIndex,
 ) with scenarios {
   settings = Settings { max_bytes: old_max_bytes, backups }
   expect_true_verdict(
     samples.source(moves),
     settings,
-    Policy { max_bytes, keep_bytes, keep_days },
+    Policy { max_bytes, keep_bytes, keep_days, keep_error_days },
     lowest,
   )
 }
@@ -693,11 +698,13 @@ test "a rerun passes with the suggested limits, and fails with a byte or a day l
   old_max_bytes: samples.FileLimit,
   backups: Backups,
   max_bytes: samples.FileLimit,
+  keep_error_days: samples.Days,
   protects_info: Bool,
 ) with scenarios {
   expect_smallest_limits(
     samples.source(moves),
     "--old-max-bytes {old_max_bytes} --old-backups {backups} --new-max-bytes {max_bytes}"
+      + " --new-keep-error-days {keep_error_days}"
       + " --protect {if protects_info { "INFO" } else { "WARN" }}",
   )
 }
@@ -1009,4 +1016,54 @@ test "an empty script passes, with limits of 0" with scenarios {
     PASS
     """
   expect_report("# nothing yet\n", "--protect INFO", 0, expected)
+}
+
+test "--new-keep-error-days refuses what --new-keep-days does, before any log is written"
+    with scenarios {
+  value = each("-1", "", "7d", "1.5", "72057594037927937", "99999999999999999999")
+  with_script(three_lines, () => {
+    for_days = run_command("script --out out --new-keep-days={value}").stderr
+    expect for_days.contains("--new-keep-days")
+    expect run_command("script --out out --new-keep-error-days={value}")
+      == CommandResult { exit_code: 2, stderr: for_days.replace("keep-days", "keep-error-days") }
+    expect new_folder().is_empty()
+  })
+}
+
+test "--help lists --new-keep-error-days" with scenarios {
+  with_script("", () => {
+    expect run_command("--help").stdout.contains("--new-keep-error-days N")
+  })
+}
+
+const incident = """
+  2027-03-01 03:15:00 ERROR disk failed
+  2027-03-02 09:00:00 INFO all quiet
+  2027-03-02 09:00:01 restart
+  2027-03-08 09:00:00 INFO still quiet
+  """
+
+test "a quiet file isn't pruned before an older one that's kept for its ERROR" with scenarios {
+  (days, lost) = each((7, "none\n"), (6, "2 messages\n"))
+  expect_in_report(
+    incident,
+    "--new-keep-days 1 --new-keep-error-days {days}",
+    "Lost only by the new policy: {lost}",
+  )
+}
+
+test "the days for an ERROR change nothing unless there's a shorter limit on days" with scenarios {
+  (options, days) = (each("", "--new-keep-days 6", "--new-keep-days 7"), each(0, 6))
+  with_script(incident, () => {
+    expect run_command("script --out out {options} --new-keep-error-days {days}")
+      == run_command("script --out plain {options}")
+  })
+}
+
+test "the suggested limits go by the days for an ERROR, even if this run has no limit on days"
+    with scenarios {
+  (days, suggested) = each((7, 0), (6, 7))
+  options = "--new-keep-error-days {days} --protect {each("INFO", "ERROR")}"
+  expect_in_report(incident, options, "pass: --new-keep-bytes 74 --new-keep-days {suggested}\n")
+  expect_smallest_limits(incident, options)
 }
