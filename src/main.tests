@@ -1067,3 +1067,248 @@ test "the suggested limits go by the days for an ERROR, even if this run has no 
   expect_in_report(incident, options, "pass: --new-keep-bytes 74 --new-keep-days {suggested}\n")
   expect_smallest_limits(incident, options)
 }
+
+const disk_failure = """
+  2027-03-01 09:00:00 WARN disk is slow
+  2027-03-02 03:15:00 ERROR disk failed
+  2027-03-02 04:00:00 INFO disk replaced
+  2027-03-08 09:00:00 INFO all quiet
+  2027-03-09 09:00:00 INFO still quiet
+  """
+
+test "a file with an ERROR is kept on the last of its days" with scenarios {
+  expected = """
+    Rehearsed 5 messages and 0 restarts.
+
+    The same lines were written, but the files first differ in file 1, which survives only as old/app.log.3.
+
+    old: 5 written in full + 0 counted as repeats = 5 messages; 5 kept, 0 lost
+      file  started by  lines  bytes  script     now
+         1  first line      1     39  line 1     old/app.log.3
+         2  day change      2     78  lines 2-3  old/app.log.2
+         3  day change      1     36  line 4     old/app.log.1
+         4  day change      1     38  line 5     old/app.log
+
+    new: 5 written in full + 0 counted as repeats = 5 messages; 4 kept, 1 lost
+      file  started by  lines  bytes  script     now
+         1  first line      1     39  line 1     pruned at script line 4 (day change)
+         2  day change      2     78  lines 2-3  new/app-000002-2027-03-02.log
+         3  day change      1     36  line 4     new/app-000003-2027-03-08.log
+         4  day change      1     38  line 5     new/app-000004-2027-03-09.log
+
+    Lost by both: none
+    Lost only by the old logger: none
+    Lost only by the new policy: 1 message
+      line 1: 2027-03-01 09:00:00 WARN  disk is slow
+    """
+  expect_report(disk_failure, "--new-keep-days 1 --new-keep-error-days 7", 0, expected)
+}
+
+test "a file with an ERROR is pruned a day later" with scenarios {
+  expected = """
+    Rehearsed 5 messages and 0 restarts.
+
+    The same lines were written, but the files first differ in file 1, which survives only as old/app.log.3.
+
+    old: 5 written in full + 0 counted as repeats = 5 messages; 5 kept, 0 lost
+      file  started by  lines  bytes  script     now
+         1  first line      1     39  line 1     old/app.log.3
+         2  day change      2     78  lines 2-3  old/app.log.2
+         3  day change      1     36  line 4     old/app.log.1
+         4  day change      1     38  line 5     old/app.log
+
+    new: 5 written in full + 0 counted as repeats = 5 messages; 2 kept, 3 lost
+      file  started by  lines  bytes  script     now
+         1  first line      1     39  line 1     pruned at script line 4 (day change)
+         2  day change      2     78  lines 2-3  pruned at script line 5 (day change)
+         3  day change      1     36  line 4     new/app-000003-2027-03-08.log
+         4  day change      1     38  line 5     new/app-000004-2027-03-09.log
+
+    Lost by both: none
+    Lost only by the old logger: none
+    Lost only by the new policy: 3 messages
+      line 1: 2027-03-01 09:00:00 WARN  disk is slow
+      line 2: 2027-03-02 03:15:00 ERROR disk failed
+      line 3: 2027-03-02 04:00:00 INFO  disk replaced
+    """
+  expect_report(disk_failure, "--new-keep-days 1 --new-keep-error-days 6", 0, expected)
+}
+
+test "a file with an ERROR is still kept after restarts" with scenarios {
+  source = """
+    2027-03-02 03:00:00 INFO started
+    2027-03-02 03:15:00 ERROR disk failed
+    2027-03-02 03:15:01 restart
+    2027-03-02 03:15:05 INFO started
+    2027-03-06 09:00:00 INFO shutting down
+    2027-03-06 09:00:01 restart
+    2027-03-07 09:00:00 INFO started
+    """
+  expected = """
+    Rehearsed 5 messages and 2 restarts.
+
+    The files first differ in file 1, at line 3.
+      old/app.log.3 ends before that line.
+      new/app-000001-2027-03-02.log has this, from script line 4:
+        2027-03-02 03:15:05 INFO  started
+
+    old: 5 written in full + 0 counted as repeats = 5 messages; 5 kept, 0 lost
+      file  started by  lines  bytes  script     now
+         1  first line      2     72  lines 1-2  old/app.log.3
+         2  restart         1     34  line 4     old/app.log.2
+         3  day change      1     40  line 5     old/app.log.1
+         4  restart         1     34  line 7     old/app.log
+
+    new: 5 written in full + 0 counted as repeats = 5 messages; 5 kept, 0 lost
+      file  started by  lines  bytes  script     now
+         1  first line      3    106  lines 1-4  new/app-000001-2027-03-02.log
+         2  day change      1     40  line 5     new/app-000002-2027-03-06.log
+         3  day change      1     34  line 7     new/app-000003-2027-03-07.log
+
+    Lost by both: none
+    Lost only by the old logger: none
+    Lost only by the new policy: none
+    """
+  expect_report(source, "--new-keep-days 1 --new-keep-error-days 7", 0, expected)
+}
+
+test "a count of ERRORs keeps a file, and the word in another level's text doesn't" with scenarios {
+  source = """
+    2027-03-02 02:00:00 INFO 2 more: ERROR pages were sent
+    2027-03-02 03:15:00 ERROR disk failed
+    2027-03-02 03:15:10 ERROR disk failed
+    2027-03-02 03:15:20 ERROR disk failed
+    2027-03-02 03:16:00 restart
+    2027-03-06 09:00:00 INFO started
+    """
+  expected = """
+    Rehearsed 5 messages and 1 restart.
+
+    The files first differ in file 1, at line 2.
+      old/app.log.1 has this, from script line 2:
+        2027-03-02 03:15:00 ERROR disk failed
+      new (since pruned) ends before that line.
+
+    old: 3 written in full + 2 counted as repeats = 5 messages; 5 kept, 0 lost
+      file  started by  lines  bytes  script     now
+         1  first line      3    150  lines 1-4  old/app.log.1
+         2  restart         1     34  line 6     old/app.log
+
+    new: 3 written in full + 2 counted as repeats = 5 messages; 4 kept, 1 lost
+      file  started by  lines  bytes  script     now
+         1  first line      1     56  line 1     pruned at script line 6 (day change)
+         2  size limit      1     38  line 2     new/app-000002-2027-03-02.log
+         3  size limit      1     53  lines 3-4  new/app-000003-2027-03-02.log
+         4  day change      1     34  line 6     new/app-000004-2027-03-06.log
+
+    Lost by both: none
+    Lost only by the old logger: none
+    Lost only by the new policy: 1 message
+      line 1: 2027-03-02 02:00:00 INFO  2 more: ERROR pages were sent
+    """
+  expect_report(source, "--new-max-bytes 1 --new-keep-days 1 --new-keep-error-days 7", 0, expected)
+}
+
+test "a file with an ERROR is pruned for room like any other" with scenarios {
+  source = """
+    2027-03-01 03:15:00 ERROR disk failed
+    2027-03-02 03:15:00 ERROR disk failed again
+    2027-03-05 09:00:00 INFO all quiet
+    """
+  expected = """
+    Rehearsed 3 messages and 0 restarts.
+
+    The same lines were written, but the files first differ in file 1, which survives only as old/app.log.2.
+
+    old: 3 written in full + 0 counted as repeats = 3 messages; 3 kept, 0 lost
+      file  started by  lines  bytes  script  now
+         1  first line      1     38  line 1  old/app.log.2
+         2  day change      1     44  line 2  old/app.log.1
+         3  day change      1     36  line 3  old/app.log
+
+    new: 3 written in full + 0 counted as repeats = 3 messages; 2 kept, 1 lost
+      file  started by  lines  bytes  script  now
+         1  first line      1     38  line 1  pruned at script line 3 (day change)
+         2  day change      1     44  line 2  new/app-000002-2027-03-02.log
+         3  day change      1     36  line 3  new/app-000003-2027-03-05.log
+
+    Lost by both: none
+    Lost only by the old logger: none
+    Lost only by the new policy: 1 message
+      line 1: 2027-03-01 03:15:00 ERROR disk failed
+    """
+  expect_report(
+    source,
+    "--new-keep-bytes 81 --new-keep-days 1 --new-keep-error-days 30",
+    0,
+    expected,
+  )
+}
+
+test "fewer days for an ERROR don't shorten a file's life" with scenarios {
+  source = """
+    2027-03-01 03:15:00 ERROR disk failed
+    2027-03-04 09:00:00 INFO all quiet
+    2027-03-05 09:00:00 INFO still quiet
+    """
+  expected = """
+    Rehearsed 3 messages and 0 restarts.
+
+    The same lines were written, but the files first differ in file 1, which survives only as old/app.log.2.
+
+    old: 3 written in full + 0 counted as repeats = 3 messages; 3 kept, 0 lost
+      file  started by  lines  bytes  script  now
+         1  first line      1     38  line 1  old/app.log.2
+         2  day change      1     36  line 2  old/app.log.1
+         3  day change      1     38  line 3  old/app.log
+
+    new: 3 written in full + 0 counted as repeats = 3 messages; 2 kept, 1 lost
+      file  started by  lines  bytes  script  now
+         1  first line      1     38  line 1  pruned at script line 3 (day change)
+         2  day change      1     36  line 2  new/app-000002-2027-03-04.log
+         3  day change      1     38  line 3  new/app-000003-2027-03-05.log
+
+    Lost by both: none
+    Lost only by the old logger: none
+    Lost only by the new policy: 1 message
+      line 1: 2027-03-01 03:15:00 ERROR disk failed
+    """
+  expect_report(source, "--new-keep-days 3 --new-keep-error-days 0", 0, expected)
+}
+
+test "the suggested days may be 0 if the days for an ERROR are enough" with scenarios {
+  source = """
+    2027-03-01 09:00:00 INFO started
+    2027-03-02 03:15:00 ERROR disk failed
+    2027-03-09 09:00:00 INFO all quiet
+    """
+  expected = """
+    Rehearsed 3 messages and 0 restarts.
+
+    The same lines were written, but the files first differ in file 1, which survives only as old/app.log.2.
+
+    old: 3 written in full + 0 counted as repeats = 3 messages; 3 kept, 0 lost
+      file  started by  lines  bytes  script  now
+         1  first line      1     34  line 1  old/app.log.2
+         2  day change      1     38  line 2  old/app.log.1
+         3  day change      1     36  line 3  old/app.log
+
+    new: 3 written in full + 0 counted as repeats = 3 messages; 2 kept, 1 lost
+      file  started by  lines  bytes  script  now
+         1  first line      1     34  line 1  pruned at script line 3 (day change)
+         2  day change      1     38  line 2  new/app-000002-2027-03-02.log
+         3  day change      1     36  line 3  new/app-000003-2027-03-09.log
+
+    Lost early at ERROR or above: none
+
+      level  messages  old lost  new lost  lost early
+      DEBUG         0         0         0           0
+      INFO          2         0         1           1
+      WARN          0         0         0           0
+      ERROR         1         0         0           0
+
+    Smallest limits that pass: --new-keep-bytes 38 --new-keep-days 0
+    PASS
+    """
+  expect_report(source, "--new-keep-days 2 --new-keep-error-days 7 --protect ERROR", 0, expected)
+}
