@@ -136,12 +136,24 @@ pub fn check(
 
   // Nothing passes unless its pruning was found to be within its limits, and its folder compared.
   claim if succeeds {
-    any retention.judge(limits, _, prunings) returned verdict {
-      limits == terms.limits and prunings == result.history.prunings and verdict is :within_limits
+    any retention.judge(limits, extents, prunings) returned verdict {
+      limits == terms.limits
+        and extents == result.extents
+        and prunings == result.history.prunings
+        and verdict is :within_limits
     }
   }
 
   claim if succeeds { holds_kept_files(result.history, stored) }
+
+  // A file is judged as holding an ERROR just when one of its lines stands for one.
+  claim if succeeds {
+    every index, file in result.history.files {
+      result.extents[index].holds_error == any message in file.first_message..file.end_message {
+        accepted[message].message.level is :error
+      }
+    }
+  }
 
   if history.message_count != accepted.size { fail Violation.wrong_count }
   for file in history.files {

@@ -55,6 +55,22 @@ proof fn looser_is_enough(loose: Limits, tight: Limits, files: [Extent], needed_
   }
 }
 
+// The days for an ERROR never make a file go sooner, and change nothing unless they're more than a
+// limit on days. Leaving them out is the same as giving 0.
+pub proof fn error_days_only_lengthen(bytes: Size, days: Size?, error_days: Size, files: [Extent]) {
+  claim every open in 0..files.size {
+    pruned_count(:room(bytes, days, error_days), files, open)
+      <= pruned_count(:room(bytes, days, 0), files, open)
+  }
+
+  claim if error_days <= (days else error_days) {
+    every open in 0..files.size {
+      pruned_count(:room(bytes, days, error_days), files, open)
+        == pruned_count(:room(bytes, days, 0), files, open)
+    }
+  }
+}
+
 proof fn never_prunes(limits: Limits, files: [Extent], needed_until: [Size]) {
   require every open in 0..files.size { not is_over(limits, files, 0, open) }
   claim is_enough(limits, files, needed_until)
