@@ -69,6 +69,18 @@ kept files make both loggers slow. The old one renames every backup at each rota
 4,000 took 80 seconds. The new one looks at every file at each restart, so 4,000 days with a restart
 in each took 8 seconds.
 
+## Keeping files with an ERROR for longer
+With `--new-keep-days 1 --new-keep-error-days 7`, the new policy keeps a closed file for a day, or
+for seven if it holds an ERROR. That's a message of that level, or a `REPEAT` line that counts some.
+- It only lengthens a file's life, so it changes no files without a smaller `--new-keep-days`.
+- `--new-keep-bytes` still covers all the closed files, and an ERROR doesn't save one from that.
+- **Pruning still takes the oldest file first.** So the quiet files after one with an ERROR stay for
+  as long as it does, and take up room.
+
+The logger finds an ERROR by reading the oldest file when one would save it, so restarts don't
+matter. On two million messages that took no time that could be measured. Keeping a file of 1 MB for
+2,000 days, with a restart in each, added about 2 seconds.
+
 ## Approving new limits
 `--protect LEVEL` protects the messages at that level or above, in the order DEBUG, INFO, WARN,
 ERROR. A message is *lost early* if the new policy loses it strictly sooner than the old logger,
@@ -95,8 +107,9 @@ The report then ends with this, in place of its three lists of losses:
   line, at the script's `end`, or `never`.
 - The table has all four levels, protected or not. "old lost" and "new lost" are as of the end.
 - The bytes are the fewest that pass with no limit on days, and the days are the fewest that pass
-  with those bytes. They hold for this script, these two file sizes and this many old backups, and
-  don't depend on the two keep limits that you gave.
+  with those bytes. They hold for this script, these two file sizes, this many old backups and this
+  `--new-keep-error-days`. They don't depend on the `--new-keep-bytes` or `--new-keep-days` that you
+  gave.
 - The last line is `PASS`, with exit code 0, if the list is empty, or else `FAIL`, with exit code 3.
 
 So this one passes:
@@ -117,15 +130,18 @@ Both format their lines with legacy/logline.c.
 | Day change | Rotates | Rotates, and ends a run of repeats |
 | Restart | Rotates, which uses up a backup | Carries on in the newest file |
 | Repeats | `last message repeated 2 times`, dated when it's written | `REPEAT 2 more: ERROR upload timed out`, dated by the last repeat |
-| Pruning | By the number of closed files | By their total size, and their age |
+| Pruning | By the number of closed files | By their total size, and their age, which may be greater for a file with an ERROR |
 
 ## What's proved
 These are about the new policy's decisions. Carrying them out on the disk is only tested, apart from
-the fourth and what the audit below checks.
+the fifth and what the audit below checks.
 - Each line is placed whole in one file of its own day. A file passes the size limit only if it has
   a single line, and the reason that's given for starting a file is true.
 - Pruning picks the oldest closed file and never the open one. It picks one just when the closed
-  files take too much room, or the oldest is too old.
+  files take too much room, or the oldest is too old. Once it picks none, they fit their room.
+- Told that the oldest file holds an ERROR, pruning picks it within `--new-keep-error-days` only for
+  room. It names the file to read just when an ERROR would change its choice. Finding the ERROR in
+  that file, even after a restart, is only tested, and checked by the audit.
 - Each message is either passed on to be written or counted, exactly once. It's counted only if it
   repeats the one before on the same day, and a summary carries its run's message, count and last
   time.
@@ -155,10 +171,13 @@ Handing over the right records, and putting the answers into words, are only tes
   first moment by which each logger had lost them.
 - One of the new policy's files is counted as needed at the start of another just when the old
   logger still has one of its protected messages then.
-- Given each file's size and day, and how long it's needed, the audit's rule for pruning keeps every
-  file long enough under the suggested limits. It doesn't with fewer bytes, whatever the days, or
-  with those bytes and fewer days, even if the clock goes backward. That a real rerun then passes or
-  fails is only tested.
+- Given each file's size and day, whether it holds an ERROR and how long it's needed, the audit's
+  rule for pruning keeps every file long enough under the suggested limits, with the same days for
+  an ERROR. It doesn't with fewer bytes, whatever the days, or with those bytes and fewer days, even
+  if the clock goes backward. That a real rerun then passes or fails is only tested.
+
+By the audit's rule, `--new-keep-error-days` never makes a file go sooner than it would with 0. It
+changes nothing if it's at most `--new-keep-days`, or there's no limit on days.
 
 Neither logger is started unless this run found that `old` and `new` were both missing. That those
 are the folders which the loggers get, and that two runs at the same time can't both find them
@@ -171,22 +190,26 @@ logger says what it wrote and pruned, and there's no report unless both pass an 
 - Each summary's own text gives the number of repeats that it stands for, and their level. The new
   policy's also gives their text, and the time of the last.
 - Each file that it pruned had to go at that time, by its limits, and at the end no more has to go.
-  Only the oldest file's age counts, as NOTES.md explains. No file is empty.
+  Only the oldest file's age counts, as NOTES.md explains. The script says which files hold an
+  ERROR, and not the logger. No file is empty.
 - Its folder holds exactly its newest files, byte for byte, and so only whole lines.
 
 The audit doesn't check when a logger rotates, so it would pass a file that's too large or spans two
 days.
 
 It's proved that a record which passes has the script's lines and counts, that its pruning was
-judged rightly, given each file's size and day, and that the files which were read back equal its
-newest ones. Finding those sizes and days, reading a summary's text, reading the folder and joining
-a file's lines are only tested, and so is that a good record passes. The audit takes the logger's
-word for when it pruned, which a test compares with the old logger's folder after every call.
+judged rightly, given each file's size and day, that a file counted as holding an ERROR just when
+one of its messages is one, and that the files which were read back equal its newest ones. Finding
+those sizes and days, reading a summary's text, reading the folder and joining a file's lines are
+only tested, and so is that a good record passes. The audit takes the logger's word for when it
+pruned, which a test compares with the old logger's folder after every call.
 
 ## What's only tested
 - Reading the script and the options, and the line format.
 - The files' names, when each logger really rotates, and how the old one dates a count. Generated
   scripts compare each logger's folder with a plain model (src/models.tests).
+- That the new logger prunes at the very line that starts a file, so that its closed files fit their
+  room after every script line.
 - The report's wording. Generated scripts and options compare each of its sections with the models,
   and with what can be read in the folders.
 - With `--protect`, the table of levels, that a pass exits with 0, and that the folders are the same
