@@ -133,83 +133,80 @@ Both format their lines with legacy/logline.c.
 | Pruning | By the number of closed files | By their total size, and their age, which may be greater for a file with an ERROR |
 
 ## What's proved
-These are about the new policy's decisions. Carrying them out on the disk is only tested, apart from
-the fifth and what the audit below checks.
-- Each line is placed whole in one file of its own day. A file passes the size limit only if it has
-  a single line, and the reason that's given for starting a file is true.
-- Pruning picks the oldest closed file and never the open one. It picks one just when the closed
-  files take too much room, or the oldest is too old. Once it picks none, they fit their room.
-- Told that the oldest file holds an ERROR, pruning picks it within `--new-keep-error-days` only for
-  room. It names the file to read just when an ERROR would change its choice. Finding the ERROR in
-  that file, even after a restart, is only tested, and checked by the audit.
-- Each message is either passed on to be written or counted, exactly once. It's counted only if it
-  repeats the one before on the same day, and a summary carries its run's message, count and last
-  time.
+**The new policy's decisions.** Carrying them out on the disk is only tested, apart from the last
+rule here and what the audit below checks.
+- Each line goes whole into one file of its own day. A file passes the size limit only if it has a
+  single line, and the reason that's given for starting a file is true.
+- Each message is either written or counted, exactly once. It's counted only if it repeats the one
+  before on the same day. A `REPEAT` line is made from the right message, count and last time.
+- Pruning takes the oldest closed file, and never the open one. It does so just when the closed
+  files take too much room, or that file is too old. When it stops, they fit in their room.
+- Within `--new-keep-error-days`, a file that's known to hold an ERROR is pruned only for room.
+  Finding the ERROR in the file, even after a restart, is only tested, and checked by the audit.
+- A restart keeps track of every file that it finds, and a new file's number is higher than all of
+  theirs. Finding the files and their sizes is only tested.
 - The new logger never replaces, renames or shortens a file, and removes only those that pruning
   picked.
-- A restart takes up every file that it finds, and a new file's number is higher than all of theirs.
-  Finding them in the folder is only tested.
 
-These are about the report. They go by each logger's record of what it wrote and pruned, which the
-audit below checks against its folder. Putting their answers into words is only tested.
-- The record gives each message exactly one line, in order, which is its own or a count.
-- A message is called lost just when no kept line stands for it, or only a count that has no text
-  and no full line kept before it.
-- If the record has passed the audit, a message that isn't called lost has its level and text in
-  some kept line. That counts a `REPEAT` line as giving them, which is checked on each run.
-- Each lost message is put under just one of "both", "only old" and "only new", the right one, and
-  no other message is.
-- The first file that's said to differ is the first whose lines differ or that just one logger
-  pruned, and the first line that's said to differ is the first that does. Each is found if there is
-  one.
+**The report and the verdict.** These go by each logger's *record* of what it wrote and pruned, and
+when. The audit checks the record against the folder at the end, but takes the logger's word for the
+script line at which it pruned. It's only tested that the two records aren't mixed up, and that the
+answers are printed rightly, including the word PASS or FAIL.
+- In a record, each message belongs to exactly one line, in order: its own, or a count of repeats.
+- A message is called lost just when its line was pruned, or is an old-style count with no message
+  left before it.
+- A message that isn't called lost has a kept line with its level and text. That relies on the line
+  format, which is only tested, and on the wording of a `REPEAT` line, which the audit checks.
+- Each lost message is put under the right one of "both", "only old" and "only new", and no other
+  message is.
+- If any file differs, in its lines or because just one logger pruned it, the first such file is the
+  one that's named. So is the first line that differs.
+- `--protect` passes just when, after every script line and at the end, the new policy still had
+  every protected message that the old logger had. If it fails, the exit code after the report is 3.
+- The list of early losses has just the protected messages that were lost early, once each and in
+  order, and the point at which each logger lost them.
 
-These are about `--protect`. The first three go by the same records, and the same meaning of "lost".
-Handing over the right records, and putting the answers into words, are only tested.
-- The verdict is a pass just when, after every script line and at the end, the new policy still had
-  every protected message that the old logger had. A report with a failing verdict exits with 3.
-- The list has just the protected messages that were lost early, once each and in order, with the
-  first moment by which each logger had lost them.
-- One of the new policy's files is counted as needed at the start of another just when the old
-  logger still has one of its protected messages then.
-- Given each file's size and day, whether it holds an ERROR and how long it's needed, the audit's
-  rule for pruning keeps every file long enough under the suggested limits, with the same days for
-  an ERROR. It doesn't with fewer bytes, whatever the days, or with those bytes and fewer days, even
-  if the clock goes backward. That a real rerun then passes or fails is only tested.
+**The limits.** These are proved of the audit's own copy of the rule for pruning, given each file's
+size and day and whether it holds an ERROR. They hold even if the clock goes backward. It's only
+tested that the search for limits is given this run's files and `--new-keep-error-days`, and that a
+real rerun then passes or fails.
+- One of the new policy's files counts as needed for just as long as the old logger has one of its
+  protected messages.
+- The suggested limits keep every file while it's needed. Fewer bytes don't, whatever the days, and
+  nor do fewer days with those bytes.
+- `--new-keep-error-days` never makes a file go sooner. It changes nothing if it's at most
+  `--new-keep-days`, or there's no limit on days.
 
-By the audit's rule, `--new-keep-error-days` never makes a file go sooner than it would with 0. It
-changes nothing if it's at most `--new-keep-days`, or there's no limit on days.
-
-Neither logger is started unless this run found that `old` and `new` were both missing. That those
-are the folders which the loggers get, and that two runs at the same time can't both find them
-missing, are only tested.
+**Earlier rehearsals.** Neither logger starts unless this run found that `old` and `new` were both
+missing. It's only tested that the loggers then write in those folders, and that two runs at the
+same time can't both get them.
 
 ## What's checked on each run
-Nothing is proved about the C code, which runs in a sandbox that can write only below `--out`. Each
-logger says what it wrote and pruned, and there's no report unless both pass an audit:
+Nothing is proved about the C code, which runs in a sandbox that can write only below `--out`.
+There's no report unless each logger's record passes an audit:
 - Its lines and repeat counts, including the pruned ones, match the script's messages in order.
-- Each summary's own text gives the number of repeats that it stands for, and their level. The new
-  policy's also gives their text, and the time of the last.
-- Each file that it pruned had to go at that time, by its limits, and at the end no more has to go.
-  Only the oldest file's age counts, as NOTES.md explains. The script says which files hold an
-  ERROR, and not the logger. No file is empty.
+- Each count's own line gives the number of repeats and their level. A `REPEAT` line also gives
+  their text, and the time of the last.
+- Each file that it pruned had to go by its limits, and at the end no more has to go. Only the
+  oldest file's age counts, as NOTES.md explains. The audit learns from the script which files hold
+  an ERROR. No file is empty.
 - Its folder holds exactly its newest files, byte for byte, and so only whole lines.
 
-The audit doesn't check when a logger rotates, so it would pass a file that's too large or spans two
-days.
+The audit would pass a file that's too large or spans two days, or one that was pruned late but
+before the end. It uses the same options, script reader and line format as the loggers, so it can't
+catch a mistake in those.
 
-It's proved that a record which passes has the script's lines and counts, that its pruning was
-judged rightly, given each file's size and day, that a file counted as holding an ERROR just when
-one of its messages is one, and that the files which were read back equal its newest ones. Finding
-those sizes and days, reading a summary's text, reading the folder and joining a file's lines are
-only tested, and so is that a good record passes. The audit takes the logger's word for when it
-pruned, which a test compares with the old logger's folder after every call.
+It's proved that a record passes only if it meets the first of these checks, the rule on pruning and
+the comparison with the files that were read back. The rest of the audit is only tested: reading a
+count's line, finding each file's size, day and whole text, reading the folder, and that a good
+record passes.
 
 ## What's only tested
-- Reading the script and the options, and the line format.
+- Reading the script, turning the options into limits, and the line format.
 - The files' names, when each logger really rotates, and how the old one dates a count. Generated
   scripts compare each logger's folder with a plain model (src/models.tests).
-- That the new logger prunes at the very line that starts a file, so that its closed files fit their
-  room after every script line.
+- When each logger prunes. The old one's record is compared with its folder after every call. The
+  new one prunes at the line that starts a file, so its closed files fit after every script line.
 - The report's wording. Generated scripts and options compare each of its sections with the models,
   and with what can be read in the folders.
 - With `--protect`, the table of levels, that a pass exits with 0, and that the folders are the same
