@@ -43,3 +43,51 @@ All of it went through the built program.
   restart". Form feeds around a message's text are dropped, though NOTES.md names only spaces and tabs.
 - The sandbox refuses an `--out` on the system's shared-memory disk, with exit code 2. Neither
   README.md nor NOTES.md says so.
+
+## 2027-01-06, of ac4adb9
+No bug was found. The code is the same as above, so this review looked where that one didn't.
+
+### What was tried
+- When files are really pruned, which the audit takes on trust. Each of 400 random scripts with no
+  repeats was cut off after every line, and the folders read. They agreed with the verdict and with
+  both moments of each early loss, and the closed files always fitted their room.
+- The same scripts against a build of 165f534. Without `--new-keep-error-days`, the reports, exit
+  codes and folders are as before.
+- The C in legacy/ by itself, under the address and undefined-behavior sanitizers, with 200,000
+  messages of any bytes, restarts and dates from the year 0 on. They found nothing.
+- A script from a pipe or a FIFO that stalls for over a minute, a report that's read as late, and a
+  run that's suspended for as long. All finished.
+- SIGINT, SIGTERM and SIGHUP, killing either C process, replacing `--out` during a run, and a limit
+  on file size that only the new logger or the report meets. None exited with 0 or 3.
+- Closed standard streams, an empty environment, another umask, one processor, eight runs side by
+  side, the program reached through a link, and options in other orders and forms.
+- CRLF, UTF-16, a leap second, a stack trace, Unicode spaces and line separators, and a script twice
+  over. Each was read rightly, or refused with its line's number.
+- Two million repeats of one ERROR (10 s), 200,000 restarts with 64 file descriptors (3 s), and
+  2.4 GB of which nothing is pruned (58 s).
+
+### For the owner to decide
+1. **A script made by `cat app.log*` can approve limits that lose ERRORs.** Give
+   `2027-03-01 09:00:00 ERROR failure 1`, and so on for each day to `failure 6` on 03-06, with
+   `--protect ERROR --new-keep-days 0`. That fails, with five ERRORs lost early, and suggests 5 days.
+   Now use `cat old/app.log*` from that run as the script, with the same options. It gives PASS and
+   exit code 0, and suggests `--new-keep-days 0`. The shell puts the newest file first, so the clock
+   only goes back and no file ever ages. NOTES.md allows that clock, but this is the obvious way to
+   make a script from real logs, and there's no warning. Should the report say how often the clock
+   went back?
+2. **A script whose lines end in just a carriage return passes.** Put examples/crash_loop.txt through
+   `tr '\n' '\r'`, and give `--old-backups 3 --new-keep-days 2 --protect WARN`, which fails in
+   README.md. It's read as one comment, and gives PASS and exit code 0. Without the comment it's one
+   INFO message, and passes too, so refusing an empty script wouldn't catch it. Such files are rare.
+   Should they be refused?
+3. **A large ERROR file is slow to keep, if there are many restarts with new files between them.**
+   A file of 49 MB that ends in an ERROR was followed by 1,000 restarts, each with a change of day,
+   all within its error days. That took 28 s, against 6 s when `--new-keep-days` kept it. README.md
+   gives this cost only for 1 MB. Is that fast enough?
+
+### Small things
+- If an option is given twice, the last one counts, with no warning. So
+  `--protect DEBUG --protect ERROR` protects only ERROR.
+- The sandbox also refuses an `--out` that's the home folder or the program's own, with exit code 2
+  and a clear message. Neither README.md nor NOTES.md says so.
+- With nothing pruned, memory is about seven times the script's size: 16 GB for 2.4 GB.
