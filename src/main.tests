@@ -1312,3 +1312,69 @@ test "the suggested days may be 0 if the days for an ERROR are enough" with scen
     """
   expect_report(source, "--new-keep-days 2 --new-keep-error-days 7 --protect ERROR", 0, expected)
 }
+
+test "logs that are joined newest first pass, but with a warning at each end of the report"
+    with scenarios {
+  source = """
+    2027-03-06 09:00:00 ERROR failure 6
+    2027-03-05 09:00:00 ERROR failure 5
+    2027-03-04 09:00:00 ERROR failure 4
+    2027-03-03 09:00:00 ERROR failure 3
+    2027-03-02 09:00:00 ERROR failure 2
+    2027-03-01 09:00:00 ERROR failure 1
+    """
+  expected = """
+    Rehearsed 6 messages and 0 restarts.
+    Warning: the clock goes back 5 times, furthest at script line 2, from 2027-03-06 09:00:00 to 2027-03-05 09:00:00.
+
+    The files don't differ, apart from their names.
+
+    old: 6 written in full + 0 counted as repeats = 6 messages; 6 kept, 0 lost
+      file  started by  lines  bytes  script  now
+         1  first line      1     36  line 1  old/app.log.5
+         2  day change      1     36  line 2  old/app.log.4
+         3  day change      1     36  line 3  old/app.log.3
+         4  day change      1     36  line 4  old/app.log.2
+         5  day change      1     36  line 5  old/app.log.1
+         6  day change      1     36  line 6  old/app.log
+
+    new: 6 written in full + 0 counted as repeats = 6 messages; 6 kept, 0 lost
+      file  started by  lines  bytes  script  now
+         1  first line      1     36  line 1  new/app-000001-2027-03-06.log
+         2  day change      1     36  line 2  new/app-000002-2027-03-05.log
+         3  day change      1     36  line 3  new/app-000003-2027-03-04.log
+         4  day change      1     36  line 4  new/app-000004-2027-03-03.log
+         5  day change      1     36  line 5  new/app-000005-2027-03-02.log
+         6  day change      1     36  line 6  new/app-000006-2027-03-01.log
+
+    Lost early at ERROR or above: none
+
+      level  messages  old lost  new lost  lost early
+      DEBUG         0         0         0           0
+      INFO          0         0         0           0
+      WARN          0         0         0           0
+      ERROR         6         0         0           0
+
+    Warning: the clock goes back 5 times, furthest at script line 2, from 2027-03-06 09:00:00 to 2027-03-05 09:00:00.
+    Smallest limits that pass: --new-keep-bytes 180 --new-keep-days 0
+    PASS
+    """
+  expect_report(source, "--protect ERROR --new-keep-days 0", 0, expected)
+}
+
+test "one mistyped year gets a warning, even on a restart" with scenarios {
+  source = """
+    2027-03-01 09:00:00 INFO started
+    2027-03-01 09:00:00 WARN disk is slow
+    2027-03-03 09:00:00 INFO all quiet
+    2072-03-03 09:00:01 restart
+    # The clock is put right.
+    2027-03-03 09:00:05 INFO started
+    """
+  expect_in_report(
+    source,
+    "",
+    "1 restart.\nWarning: the clock goes back 1 time, furthest at script line 6,"
+      + " from 2072-03-03 09:00:01 to 2027-03-03 09:00:05.\n\n",
+  )
+}
