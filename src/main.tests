@@ -443,6 +443,21 @@ fn twins(events: [Event], settings: Settings, policy: Policy) -> (Twin, Twin) {
   (old_twin, new_twin)
 }
 
+// Returns the report's line about the clock, or nothing if the times are in order.
+fn clock_warning(events: [Event]) -> Text {
+  var steps = List<(Int, Int, Text)>()
+  for index in 1..events.size {
+    (a, b) = (events[index - 1], events[index])
+    seconds = b.at.seconds() - a.at.seconds()
+    steps.push((seconds, b.line_number, "from {models.stamp(a)} to {models.stamp(b)}"))
+  }
+
+  backward = steps.filter(step => step.0 < 0).sorted()
+  (_, line, times) = backward.first() else return ""
+  "Warning: the clock goes back {backward.size.with_noun("time", "times")},"
+    + " furthest at script line {line}, {times}.\n"
+}
+
 // Checks the folders against the models, and the report against what can be read in the folders.
 fn expect_true_report(source: Str, options: Str, settings: Settings, policy: Policy) {
   events = script.parse(source)
@@ -455,8 +470,9 @@ fn expect_true_report(source: Str, options: Str, settings: Settings, policy: Pol
 
     sections = outcome.stdout.split_text("\n\n").list()
     expect sections.size == 5
-    expect sections[0]
-      == "Rehearsed {logged.size.with_noun("message", "messages")} and {(events.size - logged.size).with_noun("restart", "restarts")}."
+    expect "{sections[0]}\n"
+      == "Rehearsed {logged.size.with_noun("message", "messages")} and {(events.size - logged.size).with_noun("restart", "restarts")}.\n"
+        + clock_warning(events)
 
     (old_twin, new_twin) = twins(events, settings, policy)
     expect sections[1] == first_difference(old_twin, new_twin, logged)
@@ -646,7 +662,8 @@ fn expect_true_verdict(source: Str, settings: Settings, policy: Policy, lowest: 
     expect outcome.exit_code == if passes { 0 } else { 3 }
     (bytes, days) = suggested_limits(outcome.stdout)
     word = if passes { "PASS" } else { "FAIL" }
-    expect sections[6] == "Smallest limits that pass: {keep_options(bytes, days)}\n{word}\n"
+    expect sections[6]
+      == clock_warning(events) + "Smallest limits that pass: {keep_options(bytes, days)}\n{word}\n"
   })
 }
 

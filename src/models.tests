@@ -6,10 +6,11 @@ import ./old_logger { Settings }
 import ./rotation { Policy }
 import ./script { Event, Message }
 
+pub fn stamp(event: Event) -> Text { time.format(event.at)[..19].replace("T", " ") }
+
 // A tab is the only control character in the samples.
 pub fn line_at(event: Event, label: Str, text: Str) -> Text {
-  stamp = time.format(event.at)[..19].replace("T", " ")
-  "{stamp} {label.pad_end(5)} {text.replace("\t", "#011")}\n"
+  "{stamp(event)} {label.pad_end(5)} {text.replace("\t", "#011")}\n"
 }
 
 fn day_of(text: Str) -> time.Date {

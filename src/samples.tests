@@ -10,6 +10,7 @@ pub table Tick | seconds: Int {
   next_day     | 86_400
   next_week    | 604_800
   previous_day | -86_400
+  second_back  | -1
 }
 
 pub table Happening | words: Str {
