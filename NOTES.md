@@ -29,6 +29,8 @@ repeats and how much it prunes.
     whether or not they hold an ERROR.
 13. `--new-keep-error-days` never shortens a file's life. If it's at most `--new-keep-days`, or
     there's no limit on days, it changes nothing in the folders.
+14. A report warns that the clock goes back just when some message or restart is earlier than the
+    one just before it. The lines are still played in the order given.
 
 ## Other rules
 - A restart is a clean stop and a new start. Each logger writes its pending count, and then forgets

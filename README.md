@@ -69,6 +69,20 @@ kept files make both loggers slow. The old one renames every backup at each rota
 4,000 took 80 seconds. The new one looks at every file at each restart, so 4,000 days with a restart
 in each took 8 seconds.
 
+## When the clock goes back
+Lines are played in the order given, and **a verdict holds only for that order.** `cat app.log*` puts
+the newest file first, so no file ever ages, and limits that would lose messages can pass. Join
+rotated logs oldest first, which is from the highest number down to `app.log`:
+
+    cat $(ls app.log* | sort -t . -k 3,3nr) > script.txt
+
+If any message or restart is earlier than the one just before it, the report's second line says so:
+
+    Warning: the clock goes back 5 times, furthest at script line 2, from 2027-03-06 09:00:00 to 2027-03-05 09:00:00.
+
+It names the longest step back, or the first of several as long. With `--protect`, it comes again
+just before the suggested limits. It doesn't change the verdict or the exit code.
+
 ## Keeping files with an ERROR for longer
 With `--new-keep-days 1 --new-keep-error-days 7`, the new policy keeps a closed file for a day, or
 for seven if it holds an ERROR. That's a message of that level, or a `REPEAT` line that counts some.

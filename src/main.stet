@@ -164,8 +164,7 @@ fn run(options: Options) -> Bool {
       before.audited, after.audited, accepted, lowest, policy.keep_error_days,
     )
   )
-  restart_count = events.count(event => event.action is :restart)
-  io.with_stdout(add => add(report.text(before, after, accepted, restart_count, verdict))) catch e {
+  io.with_stdout(add => add(report.text(before, after, events, accepted, verdict))) catch e {
     fail Failure.failed("the report is incomplete: {e}")
   }
 

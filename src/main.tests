@@ -980,6 +980,7 @@ test "the suggested days allow for a clock that goes backward" with scenarios {
     """
   expected = """
     Rehearsed 4 messages and 0 restarts.
+    Warning: the clock goes back 2 times, furthest at script line 2, from 2072-03-01 10:00:00 to 2027-03-01 10:00:05.
 
     The same lines were written, but the files first differ in file 1, which survives only as new/app-000001-2072-03-01.log.
 
@@ -1005,6 +1006,7 @@ test "the suggested days allow for a clock that goes backward" with scenarios {
       WARN          0         0         0           0
       ERROR         1         0         0           0
 
+    Warning: the clock goes back 2 times, furthest at script line 2, from 2072-03-01 10:00:00 to 2027-03-01 10:00:05.
     Smallest limits that pass: --new-keep-bytes 71 --new-keep-days 8
     PASS
     """

@@ -1,5 +1,6 @@
 // Words the outcome of a rehearsal.
 import printf
+import time
 import unicode
 import ./audit { Accepted, Audited }
 import ./changes { Cause }
@@ -7,6 +8,8 @@ import ./compare { Place }
 import ./history { History, Step }
 import ./losses { Losses, Span }
 import ./protection { Tally, Verdict }
+import ./script { Event }
+import ./setbacks
 
 // One logger's part in the rehearsal.
 pub type Side { folder: Text, pub readonly audited: Audited, losses: Losses }
@@ -26,6 +29,17 @@ fn script_lines(accepted: [Accepted], first: Int, end: Int) -> Text {
   from = accepted[first].line_number
   to = accepted[end - 1].line_number
   if from == to { "line {from}" } else { "lines {from}-{to}" }
+}
+
+fn script_time(at: Moment) -> Text { "{time.date(at)} {time.time_of_day(at)}" }
+
+// Returns a line, or nothing if the clock never goes back.
+fn clock_warning(events: [Event]) -> Text {
+  found = setbacks.find(events) else return ""
+  longest = found.longest
+  "Warning: the clock goes back {found.count.with_noun("time", "times")},"
+    + " furthest at script line {longest.line_number},"
+    + " from {script_time(longest.from)} to {script_time(longest.to)}.\n"
 }
 
 // Returns none for a file that was pruned.
@@ -193,13 +207,14 @@ fn conclusion(verdict: Verdict) -> Text {
 pub fn text(
   before: Side,
   after: Side,
+  events: [Event],
   accepted: [Accepted],
-  restart_count: Int,
   verdict: Verdict?,
 ) -> Text {
-  restarts = restart_count.with_noun("restart", "restarts")
+  restarts = events.count(event => event.action is :restart).with_noun("restart", "restarts")
+  warning = clock_warning(events)
   var sections: List<Text> = [
-    "Rehearsed {messages(accepted.size)} and {restarts}.\n",
+    "Rehearsed {messages(accepted.size)} and {restarts}.\n{warning}",
     difference(before, after, accepted),
     before.totals() + before.file_table(accepted),
     after.totals() + after.file_table(accepted),
@@ -207,8 +222,11 @@ pub fn text(
 
   match verdict {
     none => sections.push(final_losses(before, after, accepted))
-    some(given) =>
-      sections.append([lost_early(given, accepted), level_table(given.tallies), conclusion(given)])
+    some(given) => sections.append([
+      lost_early(given, accepted),
+      level_table(given.tallies),
+      warning + conclusion(given),
+    ])
   }
 
   sections.join("\n")
