@@ -23,6 +23,13 @@ fn refusal(message: Str) -> CommandResult {
   CommandResult { exit_code: 2, stderr: "rehearse: {message}\n" }
 }
 
+fn expect_refused(source: Str, options: Str, message: Str) {
+  with_script(source, () => {
+    expect run_command("script --out out {options}") == refusal(message)
+    expect not main_host().edit_disk(disk => disk.is_folder("out/old") or disk.is_folder("out/new"))
+  })
+}
+
 fn expect_in_report(source: Str, options: Str, expected: Str) {
   with_script(source, () => {
     outcome = run_command("script --out out {options}")
@@ -1013,9 +1020,17 @@ test "the suggested days allow for a clock that goes backward" with scenarios {
   expect_report(source, "--old-backups 2 --protect ERROR", 0, expected)
 }
 
-test "an empty script passes, with limits of 0" with scenarios {
+const no_messages = "the script has no messages, so --protect has nothing to judge"
+const failed_export = "# The export failed.\n2027-03-01 09:00:00 restart\n"
+
+test "--protect refuses a script with no messages" with scenarios {
+  source = each("", " \r\n", "# nothing yet\n", failed_export)
+  expect_refused(source, "--protect {each("INFO", "WARN")}", no_messages)
+}
+
+test "without --protect, a script with no messages gets its report" with scenarios {
   expected = """
-    Rehearsed 0 messages and 0 restarts.
+    Rehearsed 0 messages and 1 restart.
 
     The files don't differ, apart from their names.
 
@@ -1023,18 +1038,15 @@ test "an empty script passes, with limits of 0" with scenarios {
 
     new: 0 written in full + 0 counted as repeats = 0 messages; 0 kept, 0 lost
 
-    Lost early at INFO or above: none
-
-      level  messages  old lost  new lost  lost early
-      DEBUG         0         0         0           0
-      INFO          0         0         0           0
-      WARN          0         0         0           0
-      ERROR         0         0         0           0
-
-    Smallest limits that pass: --new-keep-bytes 0 --new-keep-days 0
-    PASS
+    Lost by both: none
+    Lost only by the old logger: none
+    Lost only by the new policy: none
     """
-  expect_report("# nothing yet\n", "--protect INFO", 0, expected)
+  expect_report(failed_export, "", 0, expected)
+}
+
+test "a script passes if it has messages, but no messages at the protected level" with scenarios {
+  expect_in_report(three_lines, "--new-max-bytes 1 --new-keep-bytes 0 --protect WARN", "\nPASS\n")
 }
 
 test "--new-keep-error-days refuses what --new-keep-days does, before any log is written"
