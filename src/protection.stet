@@ -93,6 +93,9 @@ pub fn judge(
 ) -> Verdict {
   require before.history.message_count == after.history.message_count == accepted.size
 
+  // With no messages, any limits would pass.
+  proved require not accepted.is_empty()
+
   // It passes just when the new policy always had every protected message that the old logger had.
   claim result.passes() == every message in 0..accepted.size {
     every step: Step {
