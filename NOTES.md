@@ -22,7 +22,7 @@ repeats and how much it prunes.
    message that the old logger had.
 9. A rerun with the suggested limits, and the same `--new-keep-error-days`, passes. With one byte
    less, or one day less, it fails.
-10. `--protect` never changes what's in the two folders.
+10. Unless the run is refused, `--protect` never changes what's in the two folders.
 11. A file with an ERROR is never pruned for its age while it's within `--new-keep-error-days`,
     whatever restarts came in between.
 12. After every script line, the new policy's closed files together are within `--new-keep-bytes`,
@@ -31,6 +31,9 @@ repeats and how much it prunes.
     there's no limit on days, it changes nothing in the folders.
 14. A report warns that the clock goes back just when some message or restart is earlier than the
     one just before it. The lines are still played in the order given.
+15. There's no PASS unless at least one message was rehearsed.
+16. A run whose options or script are refused exits with 2, prints no report, and makes neither
+    `old` nor `new`.
 
 ## Other rules
 - A restart is a clean stop and a new start. Each logger writes its pending count, and then forgets

@@ -125,6 +125,8 @@ The report then ends with this, in place of its three lists of losses:
   `--new-keep-error-days`. They don't depend on the `--new-keep-bytes` or `--new-keep-days` that you
   gave.
 - The last line is `PASS`, with exit code 0, if the list is empty, or else `FAIL`, with exit code 3.
+- A script with no messages is refused, even if it has comments or restarts. One whose messages are
+  all below the level passes.
 
 So this one passes:
 

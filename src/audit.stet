@@ -27,6 +27,8 @@ pub type Audited {
 }
 
 pub fn accepted_messages(events: [Event]) -> List<Accepted> {
+  claim result.size == events.count(event => event.action is :log(_))
+
   var accepted = List<Accepted>()
   for event in events {
     :log(message) = event.action else continue

@@ -142,6 +142,10 @@ fn run(options: Options) -> Bool {
   policy = options.new_policy()
   check_out_name(options.out.setting())
   events = read_script(options.script.path())
+  if options.protect is not none and not events.any(event => event.action is :log(_)) {
+    fail Failure.refused("the script has no messages, so --protect has nothing to judge")
+  }
+
   make_twin_folders(options.out.path()) catch e { fail Failure.refused("{e}") }
 
   accepted = audit.accepted_messages(events)

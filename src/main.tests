@@ -15,6 +15,8 @@ const three_lines = """
   2027-01-06 09:00:02 INFO c
   """
 
+const no_messages = "the script has no messages, so --protect has nothing to judge"
+
 fn with_script(source: Str, scene: fn()) {
   scenarios.run(main, autostart: false, files: [("script", source)], scene)
 }
@@ -650,6 +652,10 @@ fn expect_true_verdict(source: Str, settings: Settings, policy: Policy, lowest: 
   events = script.parse(source)
   options = "{size_options(settings, policy)} {keep_options(policy.keep_bytes, policy.keep_days)}"
     + " --new-keep-error-days {policy.keep_error_days}"
+  if logged_in(events).is_empty() {
+    return expect_refused(source, "{options} --protect {levels[lowest]}", no_messages)
+  }
+
   with_script(source, () => {
     outcome = run_command("script --out out {options} --protect {levels[lowest]}")
     expect old_folder() == models.old_folder(settings, events)
@@ -697,6 +703,10 @@ test "the verdict goes by what each logger still had after every line" (
 
 // Reruns the command with the limits that it suggests, and with less.
 fn expect_smallest_limits(source: Str, options: Str) {
+  if logged_in(script.parse(source)).is_empty() {
+    return expect_refused(source, options, no_messages)
+  }
+
   with_script(source, () => {
     (bytes, days) = suggested_limits(run_command("script --out out {options}").stdout)
     reruns: List<(Int, Int?, Int)> = [
@@ -1020,7 +1030,6 @@ test "the suggested days allow for a clock that goes backward" with scenarios {
   expect_report(source, "--old-backups 2 --protect ERROR", 0, expected)
 }
 
-const no_messages = "the script has no messages, so --protect has nothing to judge"
 const failed_export = "# The export failed.\n2027-03-01 09:00:00 restart\n"
 
 test "--protect refuses a script with no messages" with scenarios {
