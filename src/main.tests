@@ -1418,3 +1418,24 @@ test "one mistyped year gets a warning, even on a restart" with scenarios {
       + " from 2072-03-03 09:00:01 to 2027-03-03 09:00:05.\n\n",
   )
 }
+
+test "--protect can't be given twice, to cancel a stricter level" with scenarios {
+  expect_refused(
+    "2027-03-01 09:00:00 WARN disk is slow\n2027-03-02 09:00:00 INFO all quiet\n",
+    "--new-keep-days 0 --protect WARN --protect ERROR",
+    "--protect was given twice (see --help)",
+  )
+}
+
+test "no option can be given twice, even with the same value" with scenarios {
+  options = "--old-max-bytes 9 --old-backups 5 --new-max-bytes 9 --new-keep-bytes 9"
+    + " --new-keep-days 9 --new-keep-error-days 0 --protect WARN"
+  all = "--out out {options}"
+  words = all.words().list()
+  at = 2 * each(0..words.size / 2)
+  expect_refused(
+    three_lines,
+    "{options} {words[at]}{each(" ", "=")}{words[at + 1]}",
+    "{words[at]} was given twice (see --help)",
+  )
+}
