@@ -59,6 +59,8 @@ DEBUG, INFO, WARN and ERROR. Blank lines, and lines that begin with `#`, are ski
 | `--new-keep-error-days N` | The same for a file that holds an ERROR, if it's more | 0 |
 | `--protect LEVEL` | Fail if a message at this level or above is lost early | no verdict |
 
+An option that's given twice is refused, even with the same value.
+
 It exits with 0 after a report, whatever was lost, unless `--protect` finds an early loss, which
 gives 3. It exits with 2 if it refuses the options, the script or the folder, and with 1 if the
 rehearsal fails. A pipe that's closed early gives 141, and C code that crashes or can't be called

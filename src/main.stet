@@ -178,7 +178,7 @@ fn run(options: Options) -> Bool {
 fn main() -> u8 {
   claim if run returned false { result == 3 }
 
-  options = cli.read<Options>("rehearse") catch e { return cli.report(e) }
+  options = cli.read<Options>("rehearse", reject_repeats: true) catch e { return cli.report(e) }
   has_passed = run(options) catch failure {
     return match failure {
       :refused(message) => io.report(2, "rehearse: {system.unquoted_line(message)}")

@@ -50,6 +50,11 @@ diff -r plain failed
 expect_exit 2 "$PROGRAM" script --out unjudged --protect FATAL
 test ! -e unjudged/old
 
+# The sandbox reads --out too, but neither of two folders gets any logs.
+expect_exit 2 "$PROGRAM" script --out first --out second
+grep -q -e '--out was given twice' err
+for folder in first/old first/new second/old second/new; do test ! -e "$folder"; done
+
 # A link can't lead a logger to another folder.
 mkdir linked elsewhere
 ln -s ../elsewhere linked/old
