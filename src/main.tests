@@ -1439,3 +1439,44 @@ test "no option can be given twice, even with the same value" with scenarios {
     "{words[at]} was given twice (see --help)",
   )
 }
+
+fn carriage_returns_in(line_number: Int) -> Text {
+  "script line {line_number}: lines have to end in a line feed, and not just a carriage return"
+}
+
+test "the crash loop is refused if its lines end in only a carriage return" with scenarios {
+  // It would be read as one comment, or without its first line as one message.
+  source = crash_loop.utf8_lossy().lines()[each(0, 1)..].join("\r") + "\r"
+  options = "--old-backups 3 --new-keep-days 2 {each("--protect WARN", "")}"
+  expect_refused(source, options, carriage_returns_in(1))
+}
+
+test "a carriage return is part of its message if the script has other lines" with scenarios {
+  source =
+    "2027-03-01 09:00:00 INFO copied 50%\rcopied 100%\r\n2027-03-01 09:00:01 WARN disk is slow\r\n"
+  expected = """
+    Rehearsed 2 messages and 0 restarts.
+
+    The files don't differ, apart from their names.
+
+    old: 2 written in full + 0 counted as repeats = 2 messages; 2 kept, 0 lost
+      file  started by  lines  bytes  script     now
+         1  first line      2     91  lines 1-2  old/app.log
+
+    new: 2 written in full + 0 counted as repeats = 2 messages; 2 kept, 0 lost
+      file  started by  lines  bytes  script     now
+         1  first line      2     91  lines 1-2  new/app-000001-2027-03-01.log
+
+    Lost early at ERROR or above: none
+
+      level  messages  old lost  new lost  lost early
+      DEBUG         0         0         0           0
+      INFO          1         0         0           0
+      WARN          1         0         0           0
+      ERROR         0         0         0           0
+
+    Smallest limits that pass: --new-keep-bytes 0 --new-keep-days 0
+    PASS
+    """
+  expect_report(source, "--protect ERROR", 0, expected)
+}
