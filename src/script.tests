@@ -49,3 +49,62 @@ test "a mistake is reported with its line" {
     problem: :not_utf8,
   }
 }
+
+table Content | text: Str {
+  empty       | ""
+  spaces      | " \t\x0c"
+  comment     | "# a"
+  message     | "2027-01-06 09:00:00 INFO a"
+  restart     | "2027-01-06 09:00:00 restart"
+}
+
+table Ending | text: Str {
+  lf         | "\n"
+  cr_lf      | "\r\n"
+  cr         | "\r"
+}
+
+// Returns the number of the line, if the script is refused for a carriage return.
+fn carriage_return_line(source: [u8]) -> Int? {
+  _ = parse(source) catch invalid {
+    if invalid.problem.message.contains("carriage return") { return invalid.line_number }
+  }
+
+  none
+}
+
+test "however its lines end, a script keeps all its events or is refused for a carriage return" (
+  lines: List<Content>,
+  ending: Ending,
+) {
+  source = lines.map(line => line.text + ending.text).join("")
+  if ending is :cr and lines.count(line => line is not :empty | :spaces) > 1 {
+    expect carriage_return_line(source) == 1
+  } else {
+    expect parse(source).size == lines.count(line => line is :message | :restart)
+  }
+}
+
+// A longer script would nearly always have a line feed in the middle.
+type FewLines = List<(Content, Ending)> where it.size <= 5
+
+test "with mixed endings, a carriage return is refused just when it leaves only one line" (
+  lines: FewLines,
+  has_mark: Bool,
+) {
+  var source: Text = if has_mark { byte_order_mark } else { "" }
+  var line_number = 1, filled = List<Int>()
+  for (content, ending) in lines {
+    source.add(content.text + ending.text)
+    if content is not :empty | :spaces { filled.push(line_number) }
+    if ending is not :cr { line_number += 1 }
+  }
+
+  are_all_joined = filled.size > 1 and filled.first() == filled.last()
+  expect carriage_return_line(source) == if are_all_joined { filled[0] } else { none }
+}
+
+test "a carriage return is reported ahead of any other mistake" {
+  mistake = each(concat(["hello"]), concat(["2027-01-06 09:00:00 INFO ", [0xff]]))
+  expect carriage_return_line(concat(["\n \r\n", mistake, " \r b\r\n\n"])) == 3
+}
