@@ -48,6 +48,11 @@ DEBUG, INFO, WARN and ERROR. Blank lines, and lines that begin with `#`, are ski
     2027-01-06 23:58:30 ERROR upload timed out
     2027-01-07 00:01:02 restart
 
+Lines have to end in LF or CR LF. A script is refused if it has just one line that isn't blank, and
+that line has a carriage return with more than blank space on both sides of it. **That's the only
+case that's caught.** In any other script, such a carriage return doesn't end its line, so what
+follows is part of the same message or comment. `tr '\r' '\n'` mends a script with mixed endings.
+
 | Option | Meaning | Default |
 |-|-|-|
 | `--out DIR` | Where to make `old` and `new`, which mustn't exist yet | required |

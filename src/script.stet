@@ -29,6 +29,7 @@ pub type Action = log(Message) | restart
 pub data Event { line_number: Int, at: Moment, action: Action }
 
 pub table Problem | message: Str {
+  carriage_return | "lines have to end in a line feed, and not just a carriage return"
   not_utf8        | "the line isn't UTF-8"
   bad_date        | "expected a date such as 2027-01-06"
   bad_time        | "expected a time such as 23:59:58 after the date"
@@ -69,9 +70,29 @@ fn parse_event(line_number: Int, line: [u8]) -> Event {
   Event { line_number, at: date.at(time_of_day), action: parse_action(after_time) }
 }
 
-pub fn parse(source: [u8]) -> List<Event> {
+// Lines that end in only a carriage return would be read as one comment or one message. In a script
+// that has other lines, a carriage return is taken to be part of the text.
+fn check_line_endings(source: [u8]) {
+  var suspect: Int? = none, line_number = 0
+  for raw_line in source.split('\n') {
+    line_number += 1
+    line = raw_line.trim()
+    if line.is_empty() { continue }
+    if suspect is not none or not line.has('\r') { return }
+    suspect = line_number
+  }
+
+  if suspect is some(number) {
+    fail InvalidLine { line_number: number, problem: :carriage_return }
+  }
+}
+
+pub fn parse(contents: [u8]) -> List<Event> {
+  source = contents.strip_prefix(byte_order_mark) else contents
+  check_line_endings(source)
+
   var events = List<Event>(), line_number = 0
-  for raw_line in (source.strip_prefix(byte_order_mark) else source).split('\n') {
+  for raw_line in source.split('\n') {
     line_number += 1
     line = raw_line.trim()
     if line.is_empty() or line.starts_with("#") { continue }
