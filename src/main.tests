@@ -301,7 +301,13 @@ fn count_of(logged: [Logged]) -> Text {
 }
 
 // What a model says that a logger wrote and pruned, and the files that are really left.
-data Twin { name: Text, written: List<(Cause, Text)>, prunings: List<Int>, kept: Folder }
+data Twin {
+  name: Text,
+  written: List<(Cause, Text)>,
+  prunings: List<Int>,
+  reasons: List<Text> = [],  // why each file was pruned, if the report says so
+  kept: Folder,
+}
 
 fn Twin.expect_totals(self, section: Str, logged: [Logged]) {
   all = read_lines(@written.flat_map(file => file.1.lines()))
@@ -390,7 +396,7 @@ fn first_difference(a: Twin, b: Twin, logged: [Logged]) -> Text {
     + "{a.describe(file, line, logged)}\n{b.describe(file, line, logged)}"
 }
 
-table reason(cause: Cause) -> Str {
+table cause_words(cause: Cause) -> Str {
   :first_line => "first line"
   :size       => "size limit"
   :day        => "day change"
@@ -411,7 +417,8 @@ fn Twin.expect_file_table(self, section: Str, events: [Event], logged: [Logged])
   for file, row in rows {
     (cause, contents) = @written[file]
     now: Text = if @prunings.get(file) is some(open) {
-      "pruned at {@started_at(open, events, logged)} ({reason(@written[open].0)})"
+      why = @reasons.get(file).map(reason => ", {reason}") else ""
+      "pruned at {@started_at(open, events, logged)} ({cause_words(@written[open].0)}{why})"
     } else {
       @path_of(file) else "missing"
     }
@@ -420,7 +427,7 @@ fn Twin.expect_file_table(self, section: Str, events: [Event], logged: [Logged])
     source = script_lines(logged[@messages_before(file, 0)..@messages_before(file, line_count)])
     cells = row.split_text("  ").map(cell => cell.trim()).filter(cell => not cell.is_empty())
     expect cells.join("|")
-      == "{file + 1}|{reason(cause)}|{line_count}|{contents.size}|{source}|{now}"
+      == "{file + 1}|{cause_words(cause)}|{line_count}|{contents.size}|{source}|{now}"
   }
 }
 
@@ -446,6 +453,7 @@ fn twins(events: [Event], settings: Settings, policy: Policy) -> (Twin, Twin) {
     name: "new",
     written: models.new_files(policy, events),
     prunings: models.new_prunings(policy, events),
+    reasons: models.new_reasons(policy, events),
     kept: new_folder(),
   }
 
@@ -521,6 +529,18 @@ test "the report's difference, files, totals and losses are what can be read in 
   }
 
   expect_true_report(samples.source(moves), options, Settings { max_bytes, backups }, policy)
+}
+
+// Few of the limits above prune a file whose age depends on its ERROR, so these do.
+test "the same holds when files with an ERROR have far more days, but room is short" (
+  moves: List<samples.Move>,
+) with scenarios {
+  expect_true_report(
+    samples.source(moves),
+    "--old-max-bytes 60 --old-backups 1 --new-keep-days 0 --new-keep-error-days 7",
+    Settings { max_bytes: 60, backups: 1 },
+    Policy { max_bytes: 60, keep_bytes: 60, keep_days: 0, keep_error_days: 7 },
+  )
 }
 
 test "the same holds of the example, whichever logger loses more" with scenarios {

@@ -130,6 +130,12 @@ fn holds_error(contents: Str) -> Bool {
   })
 }
 
+// Takes the contents of a closed file, and of the open one.
+fn is_young(policy: Policy, closed: Str, open: Str) -> Bool {
+  age = time.days_between(day_of(closed), day_of(open))
+  age <= (policy.keep_days else age) or (holds_error(closed) and age <= policy.keep_error_days)
+}
+
 // For each file that the new policy prunes, returns the position of the one that pushes it out.
 pub fn new_prunings(policy: Policy, events: [Event]) -> List<Int> {
   files = new_files(policy, events)
@@ -137,16 +143,24 @@ pub fn new_prunings(policy: Policy, events: [Event]) -> List<Int> {
   for open in 0..files.size {
     while prunings.size < open {
       closed = files[prunings.size..open]
-      age = time.days_between(day_of(closed[0].1), day_of(files[open].1))
       closed_bytes = closed.sum(file => file.1.size)
-      is_young = age <= (policy.keep_days else age)
-        or (holds_error(closed[0].1) and age <= policy.keep_error_days)
-      if closed_bytes <= policy.keep_bytes and is_young { break }
+      if closed_bytes <= policy.keep_bytes and is_young(policy, closed[0].1, files[open].1) { break }
       prunings.push(open)
     }
   }
 
   prunings
+}
+
+// For each file that the new policy prunes, says why.
+pub fn new_reasons(policy: Policy, events: [Event]) -> List<Text> {
+  files = new_files(policy, events)
+  var reasons = List<Text>()
+  for file, open in new_prunings(policy, events) {
+    reasons.push(if is_young(policy, files[file].1, files[open].1) { "no room" } else { "too old" })
+  }
+
+  reasons
 }
 
 // Returns the name and contents of each file that the new policy leaves, oldest first.
