@@ -49,6 +49,8 @@ repeats and how much it prunes.
 - `--new-keep-error-days` takes the same values as `--new-keep-days`, including 0. Any other is
   refused before any log is written.
 - With `--new-keep-days`, one far-future date may prune every closed file.
+- For `too old`, as for pruning, a file's age is counted from the day of the file that was then open.
+  If a `REPEAT` line started that file, it's the last repeat's day, and not the script line's.
 - A message is lost if its file was pruned, or if all that's left is an old-style count whose
   message was pruned. A repeat whose count and text both survive is kept, though its own time isn't.
 - A logger loses a message at the script line at which it prunes that message's file, or at the

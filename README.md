@@ -30,7 +30,7 @@ That prints:
 
     new: 8 written in full + 1 counted as repeats = 9 messages; 7 kept, 2 lost
       file  started by  lines  bytes  script       now
-         1  first line      2     84  lines 2-3    pruned at script line 11 (size limit)
+         1  first line      2     84  lines 2-3    pruned at script line 11 (size limit, no room)
          2  size limit      2    101  lines 4-5    new/app-000002-2027-01-06.log
          3  day change      3    115  lines 6-9    new/app-000003-2027-01-07.log
          4  size limit      2     74  lines 11-12  new/app-000004-2027-01-07.log
@@ -41,6 +41,10 @@ That prints:
       line 5: 2027-01-06 23:59:15 ERROR upload timed out  (its count is kept, but not its text)
       line 6: 2027-01-07 00:00:05 ERROR upload timed out  (its count is kept, but not its text)
     Lost only by the new policy: none
+
+Beside a pruned file, the brackets say what started the file that pushed it out. The new policy's
+also say why it went. It's `too old` if it was then past its own limit on age, counting its days for
+an ERROR, even if room was short too. Otherwise it's `no room`, which is `--new-keep-bytes`.
 
 A script has a line for each event, and its times are the made-up clock, in UTC. The levels are
 DEBUG, INFO, WARN and ERROR. Blank lines, and lines that begin with `#`, are skipped.

@@ -18,8 +18,8 @@ old: 8 written in full + 0 counted as repeats = 8 messages; 4 kept, 4 lost
 
 new: 8 written in full + 0 counted as repeats = 8 messages; 5 kept, 3 lost
   file  started by  lines  bytes  script      now
-     1  first line      1     34  line 2      pruned at script line 6 (day change)
-     2  day change      2     84  lines 3-4   pruned at script line 7 (day change)
+     1  first line      1     34  line 2      pruned at script line 6 (day change, too old)
+     2  day change      2     84  lines 3-4   pruned at script line 7 (day change, too old)
      3  day change      1     36  line 5      new/app-000003-2027-03-03.log
      4  day change      1     40  line 6      new/app-000004-2027-03-04.log
      5  day change      3    104  lines 7-11  new/app-000005-2027-03-05.log

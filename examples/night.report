@@ -14,7 +14,7 @@ old: 7 written in full + 2 counted as repeats = 9 messages; 4 kept, 5 lost
 
 new: 8 written in full + 1 counted as repeats = 9 messages; 7 kept, 2 lost
   file  started by  lines  bytes  script       now
-     1  first line      2     84  lines 2-3    pruned at script line 11 (size limit)
+     1  first line      2     84  lines 2-3    pruned at script line 11 (size limit, no room)
      2  size limit      2    101  lines 4-5    new/app-000002-2027-01-06.log
      3  day change      3    115  lines 6-9    new/app-000003-2027-01-07.log
      4  size limit      2     74  lines 11-12  new/app-000004-2027-01-07.log

@@ -22,6 +22,7 @@ pub data Terms { summaries: Summaries, limits: Limits }
 pub type Audited {
   pub readonly history: History,
   pub readonly summaries: Summaries,
+  pub readonly limits: Limits,
   pub readonly names: List<Text>,
   pub readonly extents: List<Extent>,
 }
@@ -133,7 +134,9 @@ pub fn check(
 ) -> Audited {
   claim if succeeds { accounts_for(result.history, accepted) }
   claim if succeeds {
-    result.history == old history and result.summaries == terms.summaries
+    result.history == old history
+      and result.summaries == terms.summaries
+      and result.limits == terms.limits
   }
 
   // Nothing passes unless its pruning was found to be within its limits, and its folder compared.
@@ -168,6 +171,7 @@ pub fn check(
   Audited {
     history,
     summaries: terms.summaries,
+    limits: terms.limits,
     names: stored.map(file => copy file.name),
     extents,
   }

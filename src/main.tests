@@ -835,7 +835,7 @@ test "the second example passes with its suggested limits, though an INFO line i
 
     new: 8 written in full + 0 counted as repeats = 8 messages; 7 kept, 1 lost
       file  started by  lines  bytes  script      now
-         1  first line      1     34  line 2      pruned at script line 7 (day change)
+         1  first line      1     34  line 2      pruned at script line 7 (day change, too old)
          2  day change      2     84  lines 3-4   new/app-000002-2027-03-02.log
          3  day change      1     36  line 5      new/app-000003-2027-03-03.log
          4  day change      1     40  line 6      new/app-000004-2027-03-04.log
@@ -882,8 +882,8 @@ test "the second example fails with a byte less" with scenarios {
 
     new: 8 written in full + 0 counted as repeats = 8 messages; 5 kept, 3 lost
       file  started by  lines  bytes  script      now
-         1  first line      1     34  line 2      pruned at script line 7 (day change)
-         2  day change      2     84  lines 3-4   pruned at script line 7 (day change)
+         1  first line      1     34  line 2      pruned at script line 7 (day change, no room)
+         2  day change      2     84  lines 3-4   pruned at script line 7 (day change, no room)
          3  day change      1     36  line 5      new/app-000003-2027-03-03.log
          4  day change      1     40  line 6      new/app-000004-2027-03-04.log
          5  day change      3    104  lines 7-11  new/app-000005-2027-03-05.log
@@ -926,7 +926,7 @@ test "a loss that comes no sooner than the old logger's passes" with scenarios {
 
     new: 8 written in full + 1 counted as repeats = 9 messages; 7 kept, 2 lost
       file  started by  lines  bytes  script       now
-         1  first line      2     84  lines 2-3    pruned at script line 11 (size limit)
+         1  first line      2     84  lines 2-3    pruned at script line 11 (size limit, no room)
          2  size limit      2    101  lines 4-5    new/app-000002-2027-01-06.log
          3  day change      3    115  lines 6-9    new/app-000003-2027-01-07.log
          4  size limit      2     74  lines 11-12  new/app-000004-2027-01-07.log
@@ -978,10 +978,10 @@ test "each repeat is lost by itself, and the end is sooner than never" with scen
 
     new: 3 written in full + 3 counted as repeats = 6 messages; 1 kept, 5 lost
       file  started by  lines  bytes  script     now
-         1  first line      1     35  line 1     pruned at script line 4 (size limit)
-         2  size limit      1     50  lines 2-3  pruned at script line 4 (size limit)
-         3  size limit      1     38  line 4     pruned at script line 5 (size limit)
-         4  size limit      1     37  line 5     pruned at the script's end (size limit)
+         1  first line      1     35  line 1     pruned at script line 4 (size limit, no room)
+         2  size limit      1     50  lines 2-3  pruned at script line 4 (size limit, no room)
+         3  size limit      1     38  line 4     pruned at script line 5 (size limit, no room)
+         4  size limit      1     37  line 5     pruned at the script's end (size limit, no room)
          5  size limit      1     51  line 6     new/app-000005-2027-03-01.log
 
     Lost early at DEBUG or above: 5 messages
@@ -1151,7 +1151,7 @@ test "a file with an ERROR is kept on the last of its days" with scenarios {
 
     new: 5 written in full + 0 counted as repeats = 5 messages; 4 kept, 1 lost
       file  started by  lines  bytes  script     now
-         1  first line      1     39  line 1     pruned at script line 4 (day change)
+         1  first line      1     39  line 1     pruned at script line 4 (day change, too old)
          2  day change      2     78  lines 2-3  new/app-000002-2027-03-02.log
          3  day change      1     36  line 4     new/app-000003-2027-03-08.log
          4  day change      1     38  line 5     new/app-000004-2027-03-09.log
@@ -1179,8 +1179,8 @@ test "a file with an ERROR is pruned a day later" with scenarios {
 
     new: 5 written in full + 0 counted as repeats = 5 messages; 2 kept, 3 lost
       file  started by  lines  bytes  script     now
-         1  first line      1     39  line 1     pruned at script line 4 (day change)
-         2  day change      2     78  lines 2-3  pruned at script line 5 (day change)
+         1  first line      1     39  line 1     pruned at script line 4 (day change, too old)
+         2  day change      2     78  lines 2-3  pruned at script line 5 (day change, too old)
          3  day change      1     36  line 4     new/app-000003-2027-03-08.log
          4  day change      1     38  line 5     new/app-000004-2027-03-09.log
 
@@ -1256,7 +1256,7 @@ test "a count of ERRORs keeps a file, and the word in another level's text doesn
 
     new: 3 written in full + 2 counted as repeats = 5 messages; 4 kept, 1 lost
       file  started by  lines  bytes  script     now
-         1  first line      1     56  line 1     pruned at script line 6 (day change)
+         1  first line      1     56  line 1     pruned at script line 6 (day change, too old)
          2  size limit      1     38  line 2     new/app-000002-2027-03-02.log
          3  size limit      1     53  lines 3-4  new/app-000003-2027-03-02.log
          4  day change      1     34  line 6     new/app-000004-2027-03-06.log
@@ -1288,7 +1288,7 @@ test "a file with an ERROR is pruned for room like any other" with scenarios {
 
     new: 3 written in full + 0 counted as repeats = 3 messages; 2 kept, 1 lost
       file  started by  lines  bytes  script  now
-         1  first line      1     38  line 1  pruned at script line 3 (day change)
+         1  first line      1     38  line 1  pruned at script line 3 (day change, no room)
          2  day change      1     44  line 2  new/app-000002-2027-03-02.log
          3  day change      1     36  line 3  new/app-000003-2027-03-05.log
 
@@ -1324,7 +1324,7 @@ test "fewer days for an ERROR don't shorten a file's life" with scenarios {
 
     new: 3 written in full + 0 counted as repeats = 3 messages; 2 kept, 1 lost
       file  started by  lines  bytes  script  now
-         1  first line      1     38  line 1  pruned at script line 3 (day change)
+         1  first line      1     38  line 1  pruned at script line 3 (day change, too old)
          2  day change      1     36  line 2  new/app-000002-2027-03-04.log
          3  day change      1     38  line 3  new/app-000003-2027-03-05.log
 
@@ -1355,7 +1355,7 @@ test "the suggested days may be 0 if the days for an ERROR are enough" with scen
 
     new: 3 written in full + 0 counted as repeats = 3 messages; 2 kept, 1 lost
       file  started by  lines  bytes  script  now
-         1  first line      1     34  line 1  pruned at script line 3 (day change)
+         1  first line      1     34  line 1  pruned at script line 3 (day change, too old)
          2  day change      1     38  line 2  new/app-000002-2027-03-02.log
          3  day change      1     36  line 3  new/app-000003-2027-03-09.log
 
@@ -1431,12 +1431,34 @@ test "one mistyped year gets a warning, even on a restart" with scenarios {
     # The clock is put right.
     2027-03-03 09:00:05 INFO started
     """
-  expect_in_report(
-    source,
-    "",
-    "1 restart.\nWarning: the clock goes back 1 time, furthest at script line 6,"
-      + " from 2072-03-03 09:00:01 to 2027-03-03 09:00:05.\n\n",
-  )
+  expected = """
+    Rehearsed 4 messages and 1 restart.
+    Warning: the clock goes back 1 time, furthest at script line 6, from 2072-03-03 09:00:01 to 2027-03-03 09:00:05.
+
+    The files first differ in file 1, which survives only as old/app.log.2.
+    Their lines first differ in file 2, at line 2.
+      old/app.log.1 ends before that line.
+      new/app-000002-2027-03-03.log has this, from script line 6:
+        2027-03-03 09:00:05 INFO  started
+
+    old: 4 written in full + 0 counted as repeats = 4 messages; 4 kept, 0 lost
+      file  started by  lines  bytes  script     now
+         1  first line      2     73  lines 1-2  old/app.log.2
+         2  day change      1     36  line 3     old/app.log.1
+         3  restart         1     34  line 6     old/app.log
+
+    new: 4 written in full + 0 counted as repeats = 4 messages; 2 kept, 2 lost
+      file  started by  lines  bytes  script     now
+         1  first line      2     73  lines 1-2  pruned at script line 3 (day change, too old)
+         2  day change      2     70  lines 3-6  new/app-000002-2027-03-03.log
+
+    Lost by both: none
+    Lost only by the old logger: none
+    Lost only by the new policy: 2 messages
+      line 1: 2027-03-01 09:00:00 INFO  started
+      line 2: 2027-03-01 09:00:00 WARN  disk is slow
+    """
+  expect_report(source, "--new-keep-days 1 --new-keep-bytes 0", 0, expected)
 }
 
 test "--protect can't be given twice, to cancel a stricter level" with scenarios {
@@ -1552,5 +1574,21 @@ test "the report says that an ERROR went for room, and the quiet files behind it
     "--new-keep-days 1 --new-keep-error-days 30 --new-keep-bytes 150",
     0,
     expected,
+  )
+}
+
+test "a file that yesterday's count pushes out is aged by the count's day" with scenarios {
+  source = """
+    2027-03-01 09:00:00 INFO a
+    2027-03-01 09:00:01 INFO a
+    2027-03-02 09:00:00 INFO b
+    """
+  expect_in_report(
+    source,
+    "--new-max-bytes 1 --new-keep-bytes 0 --new-keep-days 0",
+    each(
+      "line 1  pruned at script line 3 (size limit, no room)\n",
+      "line 2  pruned at script line 3 (day change, too old)\n",
+    ),
   )
 }

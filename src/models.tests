@@ -144,7 +144,10 @@ pub fn new_prunings(policy: Policy, events: [Event]) -> List<Int> {
     while prunings.size < open {
       closed = files[prunings.size..open]
       closed_bytes = closed.sum(file => file.1.size)
-      if closed_bytes <= policy.keep_bytes and is_young(policy, closed[0].1, files[open].1) { break }
+      if closed_bytes <= policy.keep_bytes and is_young(policy, closed[0].1, files[open].1) {
+        break
+      }
+
       prunings.push(open)
     }
   }

@@ -5,9 +5,10 @@ import unicode
 import ./audit { Accepted, Audited }
 import ./changes { Cause }
 import ./compare { Place }
-import ./history { History, Step }
+import ./history { Step }
 import ./losses { Losses, Span }
 import ./protection { Tally, Verdict }
+import ./retention { Reason }
 import ./script { Event }
 import ./setbacks
 
@@ -98,14 +99,23 @@ table cause_words(cause: Cause) -> Str {
   :restart    => "restart"
 }
 
-fn pruning_words(history: History, file: Int) -> Text {
-  pruning = history.prunings[file]
+table reason_words(reason: Reason) -> Str {
+  :too_old => "too old"
+  :no_room => "no room"
+}
+
+fn pruning_words(audited: Audited, file: Int) -> Text {
+  pruning = audited.history.prunings[file]
   when = match pruning.step {
     :line(number) => "script line {number}"
     :end => "the script's end"
   }
 
-  "pruned at {when} ({cause_words(history.files[pruning.open_file].cause)})"
+  cause = cause_words(audited.history.files[pruning.open_file].cause)
+  match retention.reason(audited.limits, audited.extents, file, pruning.open_file) {
+    some(reason) => "pruned at {when} ({cause}, {reason_words(reason)})"
+    none => "pruned at {when} ({cause})"
+  }
 }
 
 fn indented_table(rows: [List<Text>], alignments: [unicode.Align]) -> Text {
@@ -124,7 +134,7 @@ fn Side.file_table(self, accepted: [Accepted]) -> Text {
       "{file.entries.size}",
       "{file.entries.sum(entry => entry.written.line.size)}",
       script_lines(accepted, file.first_message, file.end_message),
-      @path_of(index) else pruning_words(history, index),
+      @path_of(index) else pruning_words(@audited, index),
     ])
   }
 

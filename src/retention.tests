@@ -60,3 +60,22 @@ test "an ERROR doesn't save a file that has no room, or a quiet one before it" {
   expect verdict(:room(0, 1, 7), [(0, 1), (2, 1)], [], errors: [0]) == :kept_too_much
   expect verdict(:room(9, 1, 7), [(0, 1), (0, 1), (2, 1)], [], errors: [1, 2]) == :kept_too_much
 }
+
+// There's no room for any closed file.
+fn reason_at(age: time.DayNumber, holds_error: Bool, days: Size?, error_days: Size) -> Reason? {
+  files = [
+    Extent { day: 0, size: 1, holds_error },
+    Extent { day: age, size: 1, holds_error: false },
+  ]
+  reason(:room(0, days, error_days), files, 0, 1)
+}
+
+test reason_at {
+  1, false, 1, 7   => :no_room
+  2, false, 1, 7   => :too_old
+  7, true, 1, 7    => :no_room
+  8, true, 1, 7    => :too_old
+  7, true, 7, 1    => :no_room
+  8, true, none, 7 => :no_room
+  -9, false, 1, 7  => :no_room
+}
