@@ -1,17 +1,15 @@
 # Notes
 
 ## Open questions
-- Should a quiet file be pruned while an older file is still kept for its ERROR? The ticket for
-  `--new-keep-error-days` says that the other files still go by `--new-keep-days`, but SPEC.md says
-  that pruning always takes the oldest closed file first (rule 2). None of the ticket's cases has
-  such a file. For now rule 2 wins, so the quiet file waits, and takes up room while it does.
+None.
 
 ## Rules that must always hold
 They bind the old logger too. It differs from the new policy only in when it rotates, how it reports
 repeats and how much it prunes.
 
 1. A line is never split between files.
-2. Pruning always takes the oldest closed file first, and never the file that's being written.
+2. Pruning always takes the oldest closed file first, and never the file that's being written. So a
+   quiet file waits behind one that's kept for its ERROR, and takes up room while it does.
 3. Before pruning, written lines plus repeat counts account for every accepted message.
 4. A restart never overwrites a file that should be kept. A file should be kept until its logger's
    limits require pruning it.
@@ -44,8 +42,7 @@ repeats and how much it prunes.
   future holds up all pruning by age until it's pruned for room.
 - A file holds an ERROR if it has a message of that level, or a `REPEAT` line that counts such
   messages. The word in another level's text doesn't count. The whole file is kept.
-- While a file is kept for its ERROR, so are all the files after it. Once it's pruned, those that
-  are too old go with it.
+- Once a file that was kept for its ERROR is pruned, those behind it that are too old go with it.
 - `--new-keep-error-days` takes the same values as `--new-keep-days`, including 0. Any other is
   refused before any log is written.
 - With `--new-keep-days`, one far-future date may prune every closed file.
