@@ -44,7 +44,8 @@ That prints:
 
 Beside a pruned file, the brackets say what started the file that pushed it out. The new policy's
 also say why it went. It's `too old` if it was then past its own limit on age, counting its days for
-an ERROR, even if room was short too. Otherwise it's `no room`, which is `--new-keep-bytes`.
+an ERROR, even if room was short too. Otherwise it's `no room`: the closed files were over
+`--new-keep-bytes`.
 
 A script has a line for each event, and its times are the made-up clock, in UTC. The levels are
 DEBUG, INFO, WARN and ERROR. Blank lines, and lines that begin with `#`, are skipped.
@@ -190,6 +191,7 @@ answers are printed rightly, including the word PASS or FAIL.
   one that's named. So is the first line that differs.
 - `--protect` passes just when, after every script line and at the end, the new policy still had
   every protected message that the old logger had. If it fails, the exit code after the report is 3.
+- There's no verdict, and so no pass, unless both records have at least one message.
 - The list of early losses has just the protected messages that were lost early, once each and in
   order, and the point at which each logger lost them.
 
@@ -203,6 +205,13 @@ real rerun then passes or fails.
   nor do fewer days with those bytes.
 - `--new-keep-error-days` never makes a file go sooner. It changes nothing if it's at most
   `--new-keep-days`, or there's no limit on days.
+- A pruned file is too old just when it would have gone even if there had been room for it. If it
+  had no room, it would have gone even with no limit on days. It's only tested that each row of the
+  table gets its own file's reason.
+
+**The clock.** A step back is found just when the script's messages and restarts aren't in order of
+time. Every one is counted, and the one that's named is the first of the longest. Printing the
+warning, in both its places, is only tested.
 
 **Earlier rehearsals.** Neither logger starts unless this run found that `old` and `new` were both
 missing. It's only tested that the loggers then write in those folders, and that two runs at the
@@ -230,6 +239,8 @@ record passes.
 
 ## What's only tested
 - Reading the script, turning the options into limits, and the line format.
+- Refusing an option that's given twice or lines that end in only a carriage return, and that a run
+  whose options or script are refused makes neither folder.
 - The files' names, when each logger really rotates, and how the old one dates a count. Generated
   scripts compare each logger's folder with a plain model (src/models.tests).
 - When each logger prunes. The old one's record is compared with its folder after every call. The
