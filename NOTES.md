@@ -8,16 +8,15 @@ They bind the old logger too. It differs from the new policy only in when it rot
 repeats and how much it prunes.
 
 1. A line is never split between files.
-2. Pruning always takes the oldest closed file first, and never the file that's being written. So a
-   quiet file waits behind one that's kept for its ERROR, and takes up room while it does.
+2. Pruning always takes the oldest closed file first, and never the file that's being written.
 3. Before pruning, written lines plus repeat counts account for every accepted message.
 4. A restart never overwrites a file that should be kept. A file should be kept until its logger's
    limits require pruning it.
 5. Both loggers get the same messages at the same times, and format a message in the same way.
 6. The report describes the files that are really in the two folders.
 7. A rehearsal never changes the files of an earlier one.
-8. PASS means that after every script line, and at the end, the new policy still had every protected
-   message that the old logger had.
+8. PASS means that at least one message was rehearsed, and that after every script line, and at the
+   end, the new policy still had every protected message that the old logger had.
 9. A rerun with the suggested limits, and the same `--new-keep-error-days`, passes. With one byte
    less, or one day less, it fails.
 10. Unless the run is refused, `--protect` never changes what's in the two folders.
@@ -28,50 +27,39 @@ repeats and how much it prunes.
 13. `--new-keep-error-days` never shortens a file's life. If it's at most `--new-keep-days`, or
     there's no limit on days, it changes nothing in the folders.
 14. A report warns that the clock goes back just when some message or restart is earlier than the
-    one just before it. The lines are still played in the order given.
-15. There's no PASS unless at least one message was rehearsed.
-16. A run whose options or script are refused exits with 2, prints no report, and makes neither
-    `old` nor `new`.
+    one just before it.
+15. One bad option or script line refuses the whole run. A run whose options or script are refused
+    exits with 2, prints no report, and makes neither `old` nor `new`, though it may make the `--out`
+    folder itself.
 
 ## Other rules
-- A restart is a clean stop and a new start. Each logger writes its pending count, and then forgets
-  all that it knew.
-- Every message in a valid script is accepted.
-- A script line that looks like a count, such as `last message repeated 2 times`, is one message.
-- The oldest file is the one that was started first, whatever its date. So one that's dated in the
-  future holds up all pruning by age until it's pruned for room.
-- A file holds an ERROR if it has a message of that level, or a `REPEAT` line that counts such
-  messages. The word in another level's text doesn't count. The whole file is kept.
-- Once a file that was kept for its ERROR is pruned, those behind it that are too old go with it.
-- `--new-keep-error-days` takes the same values as `--new-keep-days`, including 0. Any other is
-  refused before any log is written.
-- With `--new-keep-days`, one far-future date may prune every closed file.
-- For `too old`, as for pruning, a file's age is counted from the day of the file that was then open.
-  If a `REPEAT` line started that file, it's the last repeat's day, and not the script line's.
-- A message is lost if its file was pruned, or if all that's left is an old-style count whose
-  message was pruned. A repeat whose count and text both survive is kept, though its own time isn't.
-- A logger loses a message at the script line at which it prunes that message's file, or at the
-  script's end, which comes after the last line, or never. A repeat under an old-style count is lost
-  as soon as the file with its text is pruned. Each repeat is a message of its own.
-- A message is lost early if the new policy loses it strictly sooner than the old logger.
-- `--protect LEVEL` protects the messages at LEVEL or above, in the order DEBUG, INFO, WARN, ERROR.
-  Any other value, even `warn`, is refused before any log is written. The run fails, with exit
-  code 3, just when a protected message is lost early.
-- The suggested bytes are the fewest that pass with no limit on days, and the days are the fewest
-  that pass with those bytes. Both may be 0. They go by the run's file sizes, old backups and
-  `--new-keep-error-days`, and not by its `--new-keep-bytes` or `--new-keep-days`. Finding them
-  writes no files, and doesn't make a run much slower.
-- A repeat has the same level and text as the message before it. A restart ends a run of repeats.
-- The clock may go backward, and any change of day starts a file.
-- Files are started and pruned only when a line is written, so none is ever empty.
-- The two folders' files are paired in the order that they were started. Pruned files are compared
-  too, and names aren't. Two files differ if their lines do, or if just one of them was pruned.
+### Messages and repeats
+- Every message in a valid script is accepted as one message, even if it looks like a count, such as
+  `last message repeated 2 times`.
 - A line is never shortened or refused for its length. ASCII's control characters are written as `#`
   and three octal digits. Others go into the files as they are, and the report shows them and
   direction marks as U+FFFD.
-- A script has to be UTF-8, and spaces and tabs around a message's text are dropped. One bad line
-  refuses the whole script before any log is written.
-- The `--out` folder itself may be made even if the rehearsal is refused.
+- A repeat has the same level and text as the message before it, and is a message of its own.
+- A restart is a clean stop and a new start. Each logger writes its pending count, and then forgets
+  all that it knew, so a restart ends a run of repeats.
+- A logger loses a message when it prunes that message's file. It also loses a repeat under an
+  old-style count as soon as it prunes the file with the text. A repeat whose count and text both
+  survive is kept, though its own time isn't.
+
+### Files and pruning
+- Any change of day starts a file, even a change to an earlier day.
+- Files are started and pruned only when a line is written, so none is ever empty.
+- The oldest file is the one that was started first, whatever its date. So one that's dated in the
+  future holds up all pruning by age until it's pruned for room.
+- Once a file that was kept for its ERROR is pruned, those behind it that are too old go with it.
+- For pruning, and for `too old`, a file's age is counted from the day of the file that was then
+  open. If a `REPEAT` line started that file, it's the last repeat's day, and not the script line's.
+  With `--new-keep-days`, one far-future date may prune every closed file.
+- The two folders' files are paired in the order that they were started. Pruned files are compared
+  too, and names aren't. Two files differ if their lines do, or if just one of them was pruned.
+
+### Options and failures
+- `--new-keep-error-days` takes just the values that `--new-keep-days` does, including 0.
 - The `--out` folder's name has to be UTF-8, with no line break.
 - If another program holds a lock on the `--out` folder, as `flock` does, the rehearsal waits for
   5 seconds and is then refused.

@@ -48,7 +48,8 @@ an ERROR, even if room was short too. Otherwise it's `no room`: the closed files
 `--new-keep-bytes`.
 
 A script has a line for each event, and its times are the made-up clock, in UTC. The levels are
-DEBUG, INFO, WARN and ERROR. Blank lines, and lines that begin with `#`, are skipped.
+DEBUG, INFO, WARN and ERROR. Blank lines, and lines that begin with `#`, are skipped. A script has to
+be UTF-8, and spaces and tabs around a message's text are dropped.
 
     2027-01-06 23:58:30 ERROR upload timed out
     2027-01-07 00:01:02 restart
@@ -110,7 +111,7 @@ matter. On two million messages that took no time that could be measured. Keepin
 ## Approving new limits
 `--protect LEVEL` protects the messages at that level or above, in the order DEBUG, INFO, WARN,
 ERROR. A message is *lost early* if the new policy loses it strictly sooner than the old logger,
-even if both have lost it by the end.
+even if both have lost it by the end. Any other value of the option, even `warn`, is refused.
 
     tmp/main examples/crash_loop.txt --out tmp/crash --old-backups 3 --new-keep-days 2 --protect WARN
 
@@ -135,7 +136,7 @@ The report then ends with this, in place of its three lists of losses:
 - The bytes are the fewest that pass with no limit on days, and the days are the fewest that pass
   with those bytes. They hold for this script, these two file sizes, this many old backups and this
   `--new-keep-error-days`. They don't depend on the `--new-keep-bytes` or `--new-keep-days` that you
-  gave.
+  gave. Both may be 0. Finding them writes no files, and doesn't make a run much slower.
 - The last line is `PASS`, with exit code 0, if the list is empty, or else `FAIL`, with exit code 3.
 - A script with no messages is refused, even if it has comments or restarts. One whose messages are
   all below the level passes.
