@@ -6,8 +6,11 @@ import ./models
 import ./old_logger { OldLogger }
 import ./samples
 
-const night: [u8] = embed "../examples/night.txt"
-const night_report: [u8] = embed "../examples/night.report"
+const night: Str = embed "../examples/night.txt"
+const night_report: Str = embed "../examples/night.report"
+const crash_loop: Str = embed "../examples/crash_loop.txt"
+const crash_loop_report: Str = embed "../examples/crash_loop.report"
+const saved_reports = embed "end_to_end/reports/"
 
 const three_lines = """
   2027-01-06 09:00:00 INFO a
@@ -25,6 +28,10 @@ fn refusal(message: Str) -> CommandResult {
   CommandResult { exit_code: 2, stderr: "rehearse: {message}\n" }
 }
 
+fn failure(message: Str) -> CommandResult {
+  CommandResult { exit_code: 1, stderr: "rehearse: {message}\n" }
+}
+
 fn expect_refused(source: Str, options: Str, message: Str) {
   with_script(source, () => {
     expect run_command("script --out out {options}") == refusal(message)
@@ -40,11 +47,39 @@ fn expect_in_report(source: Str, options: Str, expected: Str) {
   })
 }
 
-test "the example in README.md" with scenarios {
-  with_script(night.utf8_lossy(), () => {
-    expect run_command("script --out out --old-max-bytes 120 --old-backups 2")
-      == CommandResult { stdout: night_report.utf8_lossy() }
+// Compares the whole report. `says` is the part of it that the test is about.
+fn expect_report(source: Str, options: Str, says: Str, whole: Str, exit_code: Int = 0) {
+  with_script(source, () => {
+    outcome = run_command("script --out out {options}")
+    expect outcome == CommandResult { exit_code, stdout: whole }
+    expect outcome.stdout.contains(says)
   })
+}
+
+// Returns the text of end_to_end/reports/NAME.report.
+fn saved_report(name: Str) -> Text {
+  (_, contents) = saved_reports.first_where(file => file.0 == "{name}.report")
+    else panic("the test names a saved report")
+  contents.utf8_lossy()
+}
+
+test "the example in README.md" with scenarios {
+  expect_report(
+    night,
+    "--old-max-bytes 120 --old-backups 2",
+    says: "Lost only by the old logger: 3 messages",
+    whole: night_report,
+  )
+}
+
+test "the second example in README.md" with scenarios {
+  expect_report(
+    crash_loop,
+    "--old-backups 3 --new-keep-days 2 --protect WARN",
+    says: "Lost early at WARN or above: 2 messages",
+    whole: crash_loop_report,
+    exit_code: 3,
+  )
 }
 
 test "a count that's written as the script ends can push a file out" with scenarios {
@@ -180,10 +215,6 @@ test "of several runs at the same time, just one gets the folders" with scenario
   }))
 }
 
-fn failure(message: Str) -> CommandResult {
-  CommandResult { exit_code: 1, stderr: "rehearse: {message}\n" }
-}
-
 test "there's no report if the disk fills up" with scenarios {
   with_script(three_lines, () => {
     main_host().edit_disk(disk => disk.free_bytes = 30)
@@ -224,13 +255,13 @@ test "there's no report if the new logger fails its audit" with scenarios {
 }
 
 test "whichever read or write fails, the command says so or gives a true report" with scenarios {
-  with_script(night.utf8_lossy(), () => {
+  with_script(night, () => {
     outcome = simulate(
       only: [:error],
       () => run_command("script --out out --old-max-bytes 120 --old-backups 2"),
     )
     if outcome.exit_code == 0 {
-      expect outcome == CommandResult { stdout: night_report.utf8_lossy() }
+      expect outcome == CommandResult { stdout: night_report }
       policy = Policy { max_bytes: 120, keep_bytes: 240, keep_days: none }
       expect new_folder() == models.new_folder(policy, script.parse(night))
     } else if outcome.stderr.starts_with("rehearse: the report is incomplete: ") {
@@ -546,7 +577,7 @@ test "the same holds when files with an ERROR have far more days, but room is sh
 test "the same holds of the example, whichever logger loses more" with scenarios {
   (backups, keep_bytes) = (each(0, 2, 3), each(0, 220))
   expect_true_report(
-    night.utf8_lossy(),
+    night,
     "--old-max-bytes 120 --old-backups {backups} --new-keep-bytes {keep_bytes}",
     Settings { max_bytes: 120, backups },
     Policy { max_bytes: 120, keep_bytes, keep_days: none },
@@ -795,158 +826,32 @@ test "a message that's lost early can't send commands to the terminal" with scen
   })
 }
 
-const crash_loop: [u8] = embed "../examples/crash_loop.txt"
-const crash_loop_report: [u8] = embed "../examples/crash_loop.report"
-
-fn expect_report(source: Str, options: Str, exit_code: u8, expected: Str) {
-  with_script(source, () => {
-    expect run_command("script --out out {options}")
-      == CommandResult { exit_code, stdout: "{expected}\n" }
-  })
-}
-
-test "the second example in README.md" with scenarios {
-  with_script(crash_loop.utf8_lossy(), () => {
-    expect run_command("script --out out --old-backups 3 --new-keep-days 2 --protect WARN")
-      == CommandResult { exit_code: 3, stdout: crash_loop_report.utf8_lossy() }
-  })
-}
-
 test "the second example passes with its suggested limits, though an INFO line is lost"
     with scenarios {
-  expected = """
-    Rehearsed 8 messages and 2 restarts.
-
-    The files first differ in file 2, which survives only as new/app-000002-2027-03-02.log.
-    Their lines first differ in file 5, at line 2.
-      old/app.log.2 ends before that line.
-      new/app-000005-2027-03-05.log has this, from script line 9:
-        2027-03-05 09:00:02 INFO  started
-
-    old: 8 written in full + 0 counted as repeats = 8 messages; 4 kept, 4 lost
-      file  started by  lines  bytes  script     now
-         1  first line      1     34  line 2     pruned at script line 7 (day change)
-         2  day change      2     84  lines 3-4  pruned at script line 9 (restart)
-         3  day change      1     36  line 5     pruned at script line 11 (restart)
-         4  day change      1     40  line 6     old/app.log.3
-         5  day change      1     36  line 7     old/app.log.2
-         6  restart         1     34  line 9     old/app.log.1
-         7  restart         1     34  line 11    old/app.log
-
-    new: 8 written in full + 0 counted as repeats = 8 messages; 7 kept, 1 lost
-      file  started by  lines  bytes  script      now
-         1  first line      1     34  line 2      pruned at script line 7 (day change, too old)
-         2  day change      2     84  lines 3-4   new/app-000002-2027-03-02.log
-         3  day change      1     36  line 5      new/app-000003-2027-03-03.log
-         4  day change      1     40  line 6      new/app-000004-2027-03-04.log
-         5  day change      3    104  lines 7-11  new/app-000005-2027-03-05.log
-
-    Lost early at ERROR or above: none
-
-      level  messages  old lost  new lost  lost early
-      DEBUG         1         0         0           0
-      INFO          5         2         1           0
-      WARN          1         1         0           0
-      ERROR         1         1         0           0
-
-    Smallest limits that pass: --new-keep-bytes 160 --new-keep-days 3
-    PASS
-    """
   expect_report(
-    crash_loop.utf8_lossy(),
+    crash_loop,
     "--old-backups 3 --new-keep-bytes 160 --new-keep-days 3 --protect ERROR",
-    0,
-    expected,
+    says: "  INFO          5         2         1           0",
+    whole: saved_report("crash_loop_suggested"),
   )
 }
 
 test "the second example fails with a byte less" with scenarios {
-  expected = """
-    Rehearsed 8 messages and 2 restarts.
-
-    The files first differ in file 3, which survives only as new/app-000003-2027-03-03.log.
-    Their lines first differ in file 5, at line 2.
-      old/app.log.2 ends before that line.
-      new/app-000005-2027-03-05.log has this, from script line 9:
-        2027-03-05 09:00:02 INFO  started
-
-    old: 8 written in full + 0 counted as repeats = 8 messages; 4 kept, 4 lost
-      file  started by  lines  bytes  script     now
-         1  first line      1     34  line 2     pruned at script line 7 (day change)
-         2  day change      2     84  lines 3-4  pruned at script line 9 (restart)
-         3  day change      1     36  line 5     pruned at script line 11 (restart)
-         4  day change      1     40  line 6     old/app.log.3
-         5  day change      1     36  line 7     old/app.log.2
-         6  restart         1     34  line 9     old/app.log.1
-         7  restart         1     34  line 11    old/app.log
-
-    new: 8 written in full + 0 counted as repeats = 8 messages; 5 kept, 3 lost
-      file  started by  lines  bytes  script      now
-         1  first line      1     34  line 2      pruned at script line 7 (day change, no room)
-         2  day change      2     84  lines 3-4   pruned at script line 7 (day change, no room)
-         3  day change      1     36  line 5      new/app-000003-2027-03-03.log
-         4  day change      1     40  line 6      new/app-000004-2027-03-04.log
-         5  day change      3    104  lines 7-11  new/app-000005-2027-03-05.log
-
-    Lost early at ERROR or above: 1 message
-      line 3: 2027-03-02 03:15:00 ERROR disk failed  (new: line 7, old: line 9)
-
-      level  messages  old lost  new lost  lost early
-      DEBUG         1         0         0           0
-      INFO          5         2         1           0
-      WARN          1         1         1           1
-      ERROR         1         1         1           1
-
-    Smallest limits that pass: --new-keep-bytes 160 --new-keep-days 3
-    FAIL
-    """
   expect_report(
-    crash_loop.utf8_lossy(),
+    crash_loop,
     "--old-backups 3 --new-keep-bytes 159 --protect ERROR",
-    3,
-    expected,
+    says: "ERROR disk failed  (new: line 7, old: line 9)",
+    whole: saved_report("crash_loop_byte_less"),
+    exit_code: 3,
   )
 }
 
 test "a loss that comes no sooner than the old logger's passes" with scenarios {
-  expected = """
-    Rehearsed 9 messages and 2 restarts.
-
-    The files first differ in file 1, at line 3.
-      old (since pruned) has this, from script line 4:
-        2027-01-06 23:58:30 ERROR upload timed out
-      new (since pruned) ends before that line.
-
-    old: 7 written in full + 2 counted as repeats = 9 messages; 4 kept, 5 lost
-      file  started by  lines  bytes  script       now
-         1  first line      3    127  lines 2-4    pruned at script line 11 (restart)
-         2  day change      2     96  lines 5-7    old/app.log.2
-         3  restart         1     32  line 9       old/app.log.1
-         4  restart         2     74  lines 11-12  old/app.log
-
-    new: 8 written in full + 1 counted as repeats = 9 messages; 7 kept, 2 lost
-      file  started by  lines  bytes  script       now
-         1  first line      2     84  lines 2-3    pruned at script line 11 (size limit, no room)
-         2  size limit      2    101  lines 4-5    new/app-000002-2027-01-06.log
-         3  day change      3    115  lines 6-9    new/app-000003-2027-01-07.log
-         4  size limit      2     74  lines 11-12  new/app-000004-2027-01-07.log
-
-    Lost early at WARN or above: none
-
-      level  messages  old lost  new lost  lost early
-      DEBUG         0         0         0           0
-      INFO          5         1         1           0
-      WARN          1         1         1           0
-      ERROR         3         3         0           0
-
-    Smallest limits that pass: --new-keep-bytes 185 --new-keep-days 1
-    PASS
-    """
   expect_report(
-    night.utf8_lossy(),
+    night,
     "--old-max-bytes 120 --old-backups 2 --protect WARN",
-    0,
-    expected,
+    says: "Lost early at WARN or above: none",
+    whole: saved_report("night_protected"),
   )
 }
 
@@ -959,52 +864,12 @@ test "each repeat is lost by itself, and the end is sooner than never" with scen
     2027-03-01 10:00:04 WARN slow reply
     2027-03-01 10:00:05 WARN slow reply
     """
-  expected = """
-    Rehearsed 6 messages and 0 restarts.
-
-    The files first differ in file 2, at line 1.
-      old (since pruned) has this, from script lines 2-3:
-        2027-03-01 10:00:03 ERROR last message repeated 2 times
-      new (since pruned) has this, from script lines 2-3:
-        2027-03-01 10:00:02 REPEAT 2 more: ERROR no route
-
-    old: 3 written in full + 3 counted as repeats = 6 messages; 3 kept, 3 lost
-      file  started by  lines  bytes  script     now
-         1  first line      1     35  line 1     pruned at script line 5 (size limit)
-         2  size limit      1     56  lines 2-3  pruned at the script's end (size limit)
-         3  size limit      1     38  line 4     old/app.log.2
-         4  size limit      1     37  line 5     old/app.log.1
-         5  size limit      1     55  line 6     old/app.log
-
-    new: 3 written in full + 3 counted as repeats = 6 messages; 1 kept, 5 lost
-      file  started by  lines  bytes  script     now
-         1  first line      1     35  line 1     pruned at script line 4 (size limit, no room)
-         2  size limit      1     50  lines 2-3  pruned at script line 4 (size limit, no room)
-         3  size limit      1     38  line 4     pruned at script line 5 (size limit, no room)
-         4  size limit      1     37  line 5     pruned at the script's end (size limit, no room)
-         5  size limit      1     51  line 6     new/app-000005-2027-03-01.log
-
-    Lost early at DEBUG or above: 5 messages
-      line 1: 2027-03-01 10:00:00 ERROR no route  (new: line 4, old: line 5)
-      line 2: 2027-03-01 10:00:01 ERROR no route  (new: line 4, old: line 5)
-      line 3: 2027-03-01 10:00:02 ERROR no route  (new: line 4, old: line 5)
-      line 4: 2027-03-01 10:00:03 INFO  route is up  (new: line 5, old: never)
-      line 5: 2027-03-01 10:00:04 WARN  slow reply  (new: end, old: never)
-
-      level  messages  old lost  new lost  lost early
-      DEBUG         0         0         0           0
-      INFO          1         0         1           1
-      WARN          2         0         1           1
-      ERROR         3         3         3           3
-
-    Smallest limits that pass: --new-keep-bytes 85 --new-keep-days 0
-    FAIL
-    """
   expect_report(
     source,
     "--old-max-bytes 1 --old-backups 2 --new-keep-bytes 0 --protect DEBUG",
-    3,
-    expected,
+    says: "WARN  slow reply  (new: end, old: never)",
+    whole: saved_report("repeats_lost_early"),
+    exit_code: 3,
   )
 }
 
@@ -1015,39 +880,12 @@ test "the suggested days allow for a clock that goes backward" with scenarios {
     2027-03-09 10:00:00 INFO up
     2027-03-02 10:00:00 INFO up again
     """
-  expected = """
-    Rehearsed 4 messages and 0 restarts.
-    Warning: the clock goes back 2 times, furthest at script line 2, from 2072-03-01 10:00:00 to 2027-03-01 10:00:05.
-
-    The same lines were written, but the files first differ in file 1, which survives only as new/app-000001-2072-03-01.log.
-
-    old: 4 written in full + 0 counted as repeats = 4 messages; 3 kept, 1 lost
-      file  started by  lines  bytes  script  now
-         1  first line      1     64  line 1  pruned at script line 4 (day change)
-         2  day change      1     42  line 2  old/app.log.2
-         3  day change      1     29  line 3  old/app.log.1
-         4  day change      1     35  line 4  old/app.log
-
-    new: 4 written in full + 0 counted as repeats = 4 messages; 4 kept, 0 lost
-      file  started by  lines  bytes  script  now
-         1  first line      1     64  line 1  new/app-000001-2072-03-01.log
-         2  day change      1     42  line 2  new/app-000002-2027-03-01.log
-         3  day change      1     29  line 3  new/app-000003-2027-03-09.log
-         4  day change      1     35  line 4  new/app-000004-2027-03-02.log
-
-    Lost early at ERROR or above: none
-
-      level  messages  old lost  new lost  lost early
-      DEBUG         0         0         0           0
-      INFO          3         1         0           0
-      WARN          0         0         0           0
-      ERROR         1         0         0           0
-
-    Warning: the clock goes back 2 times, furthest at script line 2, from 2072-03-01 10:00:00 to 2027-03-01 10:00:05.
-    Smallest limits that pass: --new-keep-bytes 71 --new-keep-days 8
-    PASS
-    """
-  expect_report(source, "--old-backups 2 --protect ERROR", 0, expected)
+  expect_report(
+    source,
+    "--old-backups 2 --protect ERROR",
+    says: "--new-keep-bytes 71 --new-keep-days 8",
+    whole: saved_report("clock_reset"),
+  )
 }
 
 const failed_export = "# The export failed.\n2027-03-01 09:00:00 restart\n"
@@ -1058,20 +896,12 @@ test "--protect refuses a script with no messages" with scenarios {
 }
 
 test "without --protect, a script with no messages gets its report" with scenarios {
-  expected = """
-    Rehearsed 0 messages and 1 restart.
-
-    The files don't differ, apart from their names.
-
-    old: 0 written in full + 0 counted as repeats = 0 messages; 0 kept, 0 lost
-
-    new: 0 written in full + 0 counted as repeats = 0 messages; 0 kept, 0 lost
-
-    Lost by both: none
-    Lost only by the old logger: none
-    Lost only by the new policy: none
-    """
-  expect_report(failed_export, "", 0, expected)
+  expect_report(
+    failed_export,
+    "",
+    says: "Rehearsed 0 messages and 1 restart.",
+    whole: saved_report("no_messages"),
+  )
 }
 
 test "a script passes if it has messages, but no messages at the protected level" with scenarios {
@@ -1137,61 +967,21 @@ const disk_failure = """
   """
 
 test "a file with an ERROR is kept on the last of its days" with scenarios {
-  expected = """
-    Rehearsed 5 messages and 0 restarts.
-
-    The same lines were written, but the files first differ in file 1, which survives only as old/app.log.3.
-
-    old: 5 written in full + 0 counted as repeats = 5 messages; 5 kept, 0 lost
-      file  started by  lines  bytes  script     now
-         1  first line      1     39  line 1     old/app.log.3
-         2  day change      2     78  lines 2-3  old/app.log.2
-         3  day change      1     36  line 4     old/app.log.1
-         4  day change      1     38  line 5     old/app.log
-
-    new: 5 written in full + 0 counted as repeats = 5 messages; 4 kept, 1 lost
-      file  started by  lines  bytes  script     now
-         1  first line      1     39  line 1     pruned at script line 4 (day change, too old)
-         2  day change      2     78  lines 2-3  new/app-000002-2027-03-02.log
-         3  day change      1     36  line 4     new/app-000003-2027-03-08.log
-         4  day change      1     38  line 5     new/app-000004-2027-03-09.log
-
-    Lost by both: none
-    Lost only by the old logger: none
-    Lost only by the new policy: 1 message
-      line 1: 2027-03-01 09:00:00 WARN  disk is slow
-    """
-  expect_report(disk_failure, "--new-keep-days 1 --new-keep-error-days 7", 0, expected)
+  expect_report(
+    disk_failure,
+    "--new-keep-days 1 --new-keep-error-days 7",
+    says: "lines 2-3  new/app-000002-2027-03-02.log",
+    whole: saved_report("error_on_last_day"),
+  )
 }
 
 test "a file with an ERROR is pruned a day later" with scenarios {
-  expected = """
-    Rehearsed 5 messages and 0 restarts.
-
-    The same lines were written, but the files first differ in file 1, which survives only as old/app.log.3.
-
-    old: 5 written in full + 0 counted as repeats = 5 messages; 5 kept, 0 lost
-      file  started by  lines  bytes  script     now
-         1  first line      1     39  line 1     old/app.log.3
-         2  day change      2     78  lines 2-3  old/app.log.2
-         3  day change      1     36  line 4     old/app.log.1
-         4  day change      1     38  line 5     old/app.log
-
-    new: 5 written in full + 0 counted as repeats = 5 messages; 2 kept, 3 lost
-      file  started by  lines  bytes  script     now
-         1  first line      1     39  line 1     pruned at script line 4 (day change, too old)
-         2  day change      2     78  lines 2-3  pruned at script line 5 (day change, too old)
-         3  day change      1     36  line 4     new/app-000003-2027-03-08.log
-         4  day change      1     38  line 5     new/app-000004-2027-03-09.log
-
-    Lost by both: none
-    Lost only by the old logger: none
-    Lost only by the new policy: 3 messages
-      line 1: 2027-03-01 09:00:00 WARN  disk is slow
-      line 2: 2027-03-02 03:15:00 ERROR disk failed
-      line 3: 2027-03-02 04:00:00 INFO  disk replaced
-    """
-  expect_report(disk_failure, "--new-keep-days 1 --new-keep-error-days 6", 0, expected)
+  expect_report(
+    disk_failure,
+    "--new-keep-days 1 --new-keep-error-days 6",
+    says: "lines 2-3  pruned at script line 5 (day change, too old)",
+    whole: saved_report("error_a_day_later"),
+  )
 }
 
 test "a file with an ERROR is still kept after restarts" with scenarios {
@@ -1204,32 +994,12 @@ test "a file with an ERROR is still kept after restarts" with scenarios {
     2027-03-06 09:00:01 restart
     2027-03-07 09:00:00 INFO started
     """
-  expected = """
-    Rehearsed 5 messages and 2 restarts.
-
-    The files first differ in file 1, at line 3.
-      old/app.log.3 ends before that line.
-      new/app-000001-2027-03-02.log has this, from script line 4:
-        2027-03-02 03:15:05 INFO  started
-
-    old: 5 written in full + 0 counted as repeats = 5 messages; 5 kept, 0 lost
-      file  started by  lines  bytes  script     now
-         1  first line      2     72  lines 1-2  old/app.log.3
-         2  restart         1     34  line 4     old/app.log.2
-         3  day change      1     40  line 5     old/app.log.1
-         4  restart         1     34  line 7     old/app.log
-
-    new: 5 written in full + 0 counted as repeats = 5 messages; 5 kept, 0 lost
-      file  started by  lines  bytes  script     now
-         1  first line      3    106  lines 1-4  new/app-000001-2027-03-02.log
-         2  day change      1     40  line 5     new/app-000002-2027-03-06.log
-         3  day change      1     34  line 7     new/app-000003-2027-03-07.log
-
-    Lost by both: none
-    Lost only by the old logger: none
-    Lost only by the new policy: none
-    """
-  expect_report(source, "--new-keep-days 1 --new-keep-error-days 7", 0, expected)
+  expect_report(
+    source,
+    "--new-keep-days 1 --new-keep-error-days 7",
+    says: "lines 1-4  new/app-000001-2027-03-02.log",
+    whole: saved_report("error_after_restarts"),
+  )
 }
 
 test "a count of ERRORs keeps a file, and the word in another level's text doesn't" with scenarios {
@@ -1241,32 +1011,12 @@ test "a count of ERRORs keeps a file, and the word in another level's text doesn
     2027-03-02 03:16:00 restart
     2027-03-06 09:00:00 INFO started
     """
-  expected = """
-    Rehearsed 5 messages and 1 restart.
-
-    The files first differ in file 1, at line 2.
-      old/app.log.1 has this, from script line 2:
-        2027-03-02 03:15:00 ERROR disk failed
-      new (since pruned) ends before that line.
-
-    old: 3 written in full + 2 counted as repeats = 5 messages; 5 kept, 0 lost
-      file  started by  lines  bytes  script     now
-         1  first line      3    150  lines 1-4  old/app.log.1
-         2  restart         1     34  line 6     old/app.log
-
-    new: 3 written in full + 2 counted as repeats = 5 messages; 4 kept, 1 lost
-      file  started by  lines  bytes  script     now
-         1  first line      1     56  line 1     pruned at script line 6 (day change, too old)
-         2  size limit      1     38  line 2     new/app-000002-2027-03-02.log
-         3  size limit      1     53  lines 3-4  new/app-000003-2027-03-02.log
-         4  day change      1     34  line 6     new/app-000004-2027-03-06.log
-
-    Lost by both: none
-    Lost only by the old logger: none
-    Lost only by the new policy: 1 message
-      line 1: 2027-03-02 02:00:00 INFO  2 more: ERROR pages were sent
-    """
-  expect_report(source, "--new-max-bytes 1 --new-keep-days 1 --new-keep-error-days 7", 0, expected)
+  expect_report(
+    source,
+    "--new-max-bytes 1 --new-keep-days 1 --new-keep-error-days 7",
+    says: "lines 3-4  new/app-000003-2027-03-02.log",
+    whole: saved_report("error_in_count"),
+  )
 }
 
 test "a file with an ERROR is pruned for room like any other" with scenarios {
@@ -1275,33 +1025,11 @@ test "a file with an ERROR is pruned for room like any other" with scenarios {
     2027-03-02 03:15:00 ERROR disk failed again
     2027-03-05 09:00:00 INFO all quiet
     """
-  expected = """
-    Rehearsed 3 messages and 0 restarts.
-
-    The same lines were written, but the files first differ in file 1, which survives only as old/app.log.2.
-
-    old: 3 written in full + 0 counted as repeats = 3 messages; 3 kept, 0 lost
-      file  started by  lines  bytes  script  now
-         1  first line      1     38  line 1  old/app.log.2
-         2  day change      1     44  line 2  old/app.log.1
-         3  day change      1     36  line 3  old/app.log
-
-    new: 3 written in full + 0 counted as repeats = 3 messages; 2 kept, 1 lost
-      file  started by  lines  bytes  script  now
-         1  first line      1     38  line 1  pruned at script line 3 (day change, no room)
-         2  day change      1     44  line 2  new/app-000002-2027-03-02.log
-         3  day change      1     36  line 3  new/app-000003-2027-03-05.log
-
-    Lost by both: none
-    Lost only by the old logger: none
-    Lost only by the new policy: 1 message
-      line 1: 2027-03-01 03:15:00 ERROR disk failed
-    """
   expect_report(
     source,
     "--new-keep-bytes 81 --new-keep-days 1 --new-keep-error-days 30",
-    0,
-    expected,
+    says: "line 1  pruned at script line 3 (day change, no room)",
+    whole: saved_report("error_without_room"),
   )
 }
 
@@ -1311,29 +1039,12 @@ test "fewer days for an ERROR don't shorten a file's life" with scenarios {
     2027-03-04 09:00:00 INFO all quiet
     2027-03-05 09:00:00 INFO still quiet
     """
-  expected = """
-    Rehearsed 3 messages and 0 restarts.
-
-    The same lines were written, but the files first differ in file 1, which survives only as old/app.log.2.
-
-    old: 3 written in full + 0 counted as repeats = 3 messages; 3 kept, 0 lost
-      file  started by  lines  bytes  script  now
-         1  first line      1     38  line 1  old/app.log.2
-         2  day change      1     36  line 2  old/app.log.1
-         3  day change      1     38  line 3  old/app.log
-
-    new: 3 written in full + 0 counted as repeats = 3 messages; 2 kept, 1 lost
-      file  started by  lines  bytes  script  now
-         1  first line      1     38  line 1  pruned at script line 3 (day change, too old)
-         2  day change      1     36  line 2  new/app-000002-2027-03-04.log
-         3  day change      1     38  line 3  new/app-000003-2027-03-05.log
-
-    Lost by both: none
-    Lost only by the old logger: none
-    Lost only by the new policy: 1 message
-      line 1: 2027-03-01 03:15:00 ERROR disk failed
-    """
-  expect_report(source, "--new-keep-days 3 --new-keep-error-days 0", 0, expected)
+  expect_report(
+    source,
+    "--new-keep-days 3 --new-keep-error-days 0",
+    says: "line 1  pruned at script line 3 (day change, too old)",
+    whole: saved_report("error_with_fewer_days"),
+  )
 }
 
 test "the suggested days may be 0 if the days for an ERROR are enough" with scenarios {
@@ -1342,35 +1053,12 @@ test "the suggested days may be 0 if the days for an ERROR are enough" with scen
     2027-03-02 03:15:00 ERROR disk failed
     2027-03-09 09:00:00 INFO all quiet
     """
-  expected = """
-    Rehearsed 3 messages and 0 restarts.
-
-    The same lines were written, but the files first differ in file 1, which survives only as old/app.log.2.
-
-    old: 3 written in full + 0 counted as repeats = 3 messages; 3 kept, 0 lost
-      file  started by  lines  bytes  script  now
-         1  first line      1     34  line 1  old/app.log.2
-         2  day change      1     38  line 2  old/app.log.1
-         3  day change      1     36  line 3  old/app.log
-
-    new: 3 written in full + 0 counted as repeats = 3 messages; 2 kept, 1 lost
-      file  started by  lines  bytes  script  now
-         1  first line      1     34  line 1  pruned at script line 3 (day change, too old)
-         2  day change      1     38  line 2  new/app-000002-2027-03-02.log
-         3  day change      1     36  line 3  new/app-000003-2027-03-09.log
-
-    Lost early at ERROR or above: none
-
-      level  messages  old lost  new lost  lost early
-      DEBUG         0         0         0           0
-      INFO          2         0         1           1
-      WARN          0         0         0           0
-      ERROR         1         0         0           0
-
-    Smallest limits that pass: --new-keep-bytes 38 --new-keep-days 0
-    PASS
-    """
-  expect_report(source, "--new-keep-days 2 --new-keep-error-days 7 --protect ERROR", 0, expected)
+  expect_report(
+    source,
+    "--new-keep-days 2 --new-keep-error-days 7 --protect ERROR",
+    says: "--new-keep-bytes 38 --new-keep-days 0",
+    whole: saved_report("error_days_are_enough"),
+  )
 }
 
 test "logs that are joined newest first pass, but with a warning at each end of the report"
@@ -1383,43 +1071,12 @@ test "logs that are joined newest first pass, but with a warning at each end of 
     2027-03-02 09:00:00 ERROR failure 2
     2027-03-01 09:00:00 ERROR failure 1
     """
-  expected = """
-    Rehearsed 6 messages and 0 restarts.
-    Warning: the clock goes back 5 times, furthest at script line 2, from 2027-03-06 09:00:00 to 2027-03-05 09:00:00.
-
-    The files don't differ, apart from their names.
-
-    old: 6 written in full + 0 counted as repeats = 6 messages; 6 kept, 0 lost
-      file  started by  lines  bytes  script  now
-         1  first line      1     36  line 1  old/app.log.5
-         2  day change      1     36  line 2  old/app.log.4
-         3  day change      1     36  line 3  old/app.log.3
-         4  day change      1     36  line 4  old/app.log.2
-         5  day change      1     36  line 5  old/app.log.1
-         6  day change      1     36  line 6  old/app.log
-
-    new: 6 written in full + 0 counted as repeats = 6 messages; 6 kept, 0 lost
-      file  started by  lines  bytes  script  now
-         1  first line      1     36  line 1  new/app-000001-2027-03-06.log
-         2  day change      1     36  line 2  new/app-000002-2027-03-05.log
-         3  day change      1     36  line 3  new/app-000003-2027-03-04.log
-         4  day change      1     36  line 4  new/app-000004-2027-03-03.log
-         5  day change      1     36  line 5  new/app-000005-2027-03-02.log
-         6  day change      1     36  line 6  new/app-000006-2027-03-01.log
-
-    Lost early at ERROR or above: none
-
-      level  messages  old lost  new lost  lost early
-      DEBUG         0         0         0           0
-      INFO          0         0         0           0
-      WARN          0         0         0           0
-      ERROR         6         0         0           0
-
-    Warning: the clock goes back 5 times, furthest at script line 2, from 2027-03-06 09:00:00 to 2027-03-05 09:00:00.
-    Smallest limits that pass: --new-keep-bytes 180 --new-keep-days 0
-    PASS
-    """
-  expect_report(source, "--protect ERROR --new-keep-days 0", 0, expected)
+  expect_report(
+    source,
+    "--protect ERROR --new-keep-days 0",
+    says: "Warning: the clock goes back 5 times, furthest at script line 2,",
+    whole: saved_report("newest_first"),
+  )
 }
 
 test "one mistyped year gets a warning, even on a restart" with scenarios {
@@ -1431,34 +1088,12 @@ test "one mistyped year gets a warning, even on a restart" with scenarios {
     # The clock is put right.
     2027-03-03 09:00:05 INFO started
     """
-  expected = """
-    Rehearsed 4 messages and 1 restart.
-    Warning: the clock goes back 1 time, furthest at script line 6, from 2072-03-03 09:00:01 to 2027-03-03 09:00:05.
-
-    The files first differ in file 1, which survives only as old/app.log.2.
-    Their lines first differ in file 2, at line 2.
-      old/app.log.1 ends before that line.
-      new/app-000002-2027-03-03.log has this, from script line 6:
-        2027-03-03 09:00:05 INFO  started
-
-    old: 4 written in full + 0 counted as repeats = 4 messages; 4 kept, 0 lost
-      file  started by  lines  bytes  script     now
-         1  first line      2     73  lines 1-2  old/app.log.2
-         2  day change      1     36  line 3     old/app.log.1
-         3  restart         1     34  line 6     old/app.log
-
-    new: 4 written in full + 0 counted as repeats = 4 messages; 2 kept, 2 lost
-      file  started by  lines  bytes  script     now
-         1  first line      2     73  lines 1-2  pruned at script line 3 (day change, too old)
-         2  day change      2     70  lines 3-6  new/app-000002-2027-03-03.log
-
-    Lost by both: none
-    Lost only by the old logger: none
-    Lost only by the new policy: 2 messages
-      line 1: 2027-03-01 09:00:00 INFO  started
-      line 2: 2027-03-01 09:00:00 WARN  disk is slow
-    """
-  expect_report(source, "--new-keep-days 1 --new-keep-bytes 0", 0, expected)
+  expect_report(
+    source,
+    "--new-keep-days 1 --new-keep-bytes 0",
+    says: "Warning: the clock goes back 1 time, furthest at script line 6,",
+    whole: saved_report("mistyped_year"),
+  )
 }
 
 test "--protect can't be given twice, to cancel a stricter level" with scenarios {
@@ -1488,7 +1123,7 @@ fn carriage_returns_in(line_number: Int) -> Text {
 
 test "the crash loop is refused if its lines end in only a carriage return" with scenarios {
   // It would be read as one comment, or without its first line as one message.
-  source = crash_loop.utf8_lossy().lines()[each(0, 1)..].join("\r") + "\r"
+  source = crash_loop.lines()[each(0, 1)..].join("\r") + "\r"
   options = "--old-backups 3 --new-keep-days 2 {each("--protect WARN", "")}"
   expect_refused(source, options, carriage_returns_in(1))
 }
@@ -1496,31 +1131,12 @@ test "the crash loop is refused if its lines end in only a carriage return" with
 test "a carriage return is part of its message if the script has other lines" with scenarios {
   source =
     "2027-03-01 09:00:00 INFO copied 50%\rcopied 100%\r\n2027-03-01 09:00:01 WARN disk is slow\r\n"
-  expected = """
-    Rehearsed 2 messages and 0 restarts.
-
-    The files don't differ, apart from their names.
-
-    old: 2 written in full + 0 counted as repeats = 2 messages; 2 kept, 0 lost
-      file  started by  lines  bytes  script     now
-         1  first line      2     91  lines 1-2  old/app.log
-
-    new: 2 written in full + 0 counted as repeats = 2 messages; 2 kept, 0 lost
-      file  started by  lines  bytes  script     now
-         1  first line      2     91  lines 1-2  new/app-000001-2027-03-01.log
-
-    Lost early at ERROR or above: none
-
-      level  messages  old lost  new lost  lost early
-      DEBUG         0         0         0           0
-      INFO          1         0         0           0
-      WARN          1         0         0           0
-      ERROR         0         0         0           0
-
-    Smallest limits that pass: --new-keep-bytes 0 --new-keep-days 0
-    PASS
-    """
-  expect_report(source, "--protect ERROR", 0, expected)
+  expect_report(
+    source,
+    "--protect ERROR",
+    says: "Rehearsed 2 messages and 0 restarts.",
+    whole: saved_report("carriage_return_in_text"),
+  )
 }
 
 test "the report says that an ERROR went for room, and the quiet files behind it for their age"
@@ -1534,46 +1150,11 @@ test "the report says that an ERROR went for room, and the quiet files behind it
     2027-03-06 09:00:00 INFO all quiet
     2027-03-07 09:00:00 INFO all quiet
     """
-  expected = """
-    Rehearsed 7 messages and 0 restarts.
-
-    The files first differ in file 1, which survives only as old/app.log.2.
-    Their lines first differ in file 3, at line 1.
-      old/app.log has this, from script lines 3-7:
-        2027-03-07 09:00:00 INFO  last message repeated 5 times
-      new (since pruned) has this, from script line 3:
-        2027-03-03 09:00:00 INFO  all quiet
-
-    old: 2 written in full + 5 counted as repeats = 7 messages; 7 kept, 0 lost
-      file  started by  lines  bytes  script     now
-         1  first line      1     38  line 1     old/app.log.2
-         2  day change      1     36  line 2     old/app.log.1
-         3  day change      1     56  lines 3-7  old/app.log
-
-    new: 7 written in full + 0 counted as repeats = 7 messages; 2 kept, 5 lost
-      file  started by  lines  bytes  script  now
-         1  first line      1     38  line 1  pruned at script line 6 (day change, no room)
-         2  day change      1     36  line 2  pruned at script line 6 (day change, too old)
-         3  day change      1     36  line 3  pruned at script line 6 (day change, too old)
-         4  day change      1     36  line 4  pruned at script line 6 (day change, too old)
-         5  day change      1     36  line 5  pruned at script line 7 (day change, too old)
-         6  day change      1     36  line 6  new/app-000006-2027-03-06.log
-         7  day change      1     36  line 7  new/app-000007-2027-03-07.log
-
-    Lost by both: none
-    Lost only by the old logger: none
-    Lost only by the new policy: 5 messages
-      line 1: 2027-03-01 03:00:00 ERROR disk failed
-      line 2: 2027-03-02 09:00:00 INFO  all quiet
-      line 3: 2027-03-03 09:00:00 INFO  all quiet
-      line 4: 2027-03-04 09:00:00 INFO  all quiet
-      line 5: 2027-03-05 09:00:00 INFO  all quiet
-    """
   expect_report(
     source,
     "--new-keep-days 1 --new-keep-error-days 30 --new-keep-bytes 150",
-    0,
-    expected,
+    says: "line 1  pruned at script line 6 (day change, no room)",
+    whole: saved_report("error_pushed_out"),
   )
 }
 
