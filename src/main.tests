@@ -1,6 +1,7 @@
 // These tests run the real main on a simulated machine, with the real C code.
 import server/scenarios { CommandResult, main_host, read_file, run_command, start_command }
 import ./changes { Cause }
+import ./end_to_end/given_limits { GivenLimits }
 import ./line_format { LineFormat }
 import ./models
 import ./old_logger { OldLogger }
@@ -472,7 +473,8 @@ fn logged_in(events: [Event]) -> List<Logged> {
   })
 }
 
-fn twins(events: [Event], settings: Settings, policy: Policy) -> (Twin, Twin) {
+fn twins(events: [Event], limits: GivenLimits) -> (Twin, Twin) {
+  (settings, policy) = (limits.settings(), limits.policy())
   old_twin = Twin {
     name: "old",
     written: models.old_files(settings, events),
@@ -506,15 +508,19 @@ fn clock_warning(events: [Event]) -> Text {
     + " furthest at script line {line}, {times}.\n"
 }
 
+fn expect_modeled_folders(events: [Event], limits: GivenLimits) {
+  expect old_folder() == models.old_folder(limits.settings(), events)
+  expect new_folder() == models.new_folder(limits.policy(), events)
+}
+
 // Checks the folders against the models, and the report against what can be read in the folders.
-fn expect_true_report(source: Str, options: Str, settings: Settings, policy: Policy) {
+fn expect_true_report(source: Str, limits: GivenLimits) {
   events = script.parse(source)
   logged = logged_in(events)
   with_script(source, () => {
-    outcome = run_command("script --out out {options}")
+    outcome = run_command("script --out out {limits.options()}")
     expect outcome.exit_code == 0 and outcome.stderr == ""
-    expect old_folder() == models.old_folder(settings, events)
-    expect new_folder() == models.new_folder(policy, events)
+    expect_modeled_folders(events, limits)
 
     sections = outcome.stdout.split_text("\n\n").list()
     expect sections.size == 5
@@ -522,7 +528,7 @@ fn expect_true_report(source: Str, options: Str, settings: Settings, policy: Pol
       == "Rehearsed {logged.size.with_noun("message", "messages")} and {(events.size - logged.size).with_noun("restart", "restarts")}.\n"
         + clock_warning(events)
 
-    (old_twin, new_twin) = twins(events, settings, policy)
+    (old_twin, new_twin) = twins(events, limits)
     expect sections[1] == first_difference(old_twin, new_twin, logged)
     old_twin.expect_totals(sections[2], logged)
     new_twin.expect_totals(sections[3], logged)
@@ -539,49 +545,36 @@ type Backups = Int where 0 <= it <= 3
 
 test "the report's difference, files, totals and losses are what can be read in the folders" (
   moves: List<samples.Move>,
-  max_bytes: samples.FileLimit,
-  backups: Backups,
+  old_max_bytes: samples.FileLimit,
+  old_backups: Backups,
   new_max_bytes: samples.FileLimit?,
   keep_bytes: samples.Room?,
   keep_days: samples.Days?,
   keep_error_days: samples.Days?,
 ) with scenarios {
-  var options = "--old-max-bytes {max_bytes} --old-backups {backups}"
-  if new_max_bytes is some(limit) { options.add(" --new-max-bytes {limit}") }
-  if keep_bytes is some(limit) { options.add(" --new-keep-bytes {limit}") }
-  if keep_days is some(limit) { options.add(" --new-keep-days {limit}") }
-  if keep_error_days is some(limit) { options.add(" --new-keep-error-days {limit}") }
-
-  policy = Policy {
-    max_bytes: new_max_bytes else max_bytes,
-    keep_bytes: keep_bytes else (max_bytes * backups),
+  limits = GivenLimits {
+    old_max_bytes,
+    old_backups,
+    new_max_bytes,
+    keep_bytes,
     keep_days,
-    keep_error_days: keep_error_days else 0,
+    keep_error_days,
   }
 
-  expect_true_report(samples.source(moves), options, Settings { max_bytes, backups }, policy)
+  expect_true_report(samples.source(moves), limits)
 }
 
 // Few of the limits above prune a file whose age depends on its ERROR, so these do.
 test "the same holds when files with an ERROR have far more days, but room is short" (
   moves: List<samples.Move>,
 ) with scenarios {
-  expect_true_report(
-    samples.source(moves),
-    "--old-max-bytes 60 --old-backups 1 --new-keep-days 0 --new-keep-error-days 7",
-    Settings { max_bytes: 60, backups: 1 },
-    Policy { max_bytes: 60, keep_bytes: 60, keep_days: 0, keep_error_days: 7 },
-  )
+  limits = GivenLimits { old_max_bytes: 60, old_backups: 1, keep_days: 0, keep_error_days: 7 }
+  expect_true_report(samples.source(moves), limits)
 }
 
 test "the same holds of the example, whichever logger loses more" with scenarios {
-  (backups, keep_bytes) = (each(0, 2, 3), each(0, 220))
-  expect_true_report(
-    night,
-    "--old-max-bytes 120 --old-backups {backups} --new-keep-bytes {keep_bytes}",
-    Settings { max_bytes: 120, backups },
-    Policy { max_bytes: 120, keep_bytes, keep_days: none },
-  )
+  limits = GivenLimits { old_max_bytes: 120, old_backups: each(0, 2, 3), keep_bytes: each(0, 220) }
+  expect_true_report(night, limits)
 }
 
 test "the same holds when the clock jumps between its first and last days" with scenarios {
@@ -593,13 +586,7 @@ test "the same holds when the clock jumps between its first and last days" with 
     0000-01-01 00:00:00 INFO
     0000-01-09 00:00:00 INFO b
     """
-  policy = Policy { max_bytes: 1_000_000, keep_bytes: 5_000_000, keep_days: 1 }
-  expect_true_report(
-    source,
-    "--new-keep-days 1",
-    Settings { max_bytes: 1_000_000, backups: 5 },
-    policy,
-  )
+  expect_true_report(source, GivenLimits { keep_days: 1 })
 }
 
 test "--protect takes only the four levels, as a script spells them" with scenarios {
@@ -644,9 +631,9 @@ fn Logged.level(self) -> Int {
 }
 
 // Returns the list of early losses and the table of levels.
-fn early_losses(events: [Event], settings: Settings, policy: Policy, lowest: Int) -> (Text, Text) {
+fn early_losses(events: [Event], limits: GivenLimits, lowest: Int) -> (Text, Text) {
   logged = logged_in(events)
-  (old_twin, new_twin) = twins(events, settings, policy)
+  (old_twin, new_twin) = twins(events, limits)
   in_old = old_twin.lifetimes(events, logged)
   in_new = new_twin.lifetimes(events, logged)
   all = List.filled_by(logged.size, index => index)
@@ -678,18 +665,6 @@ fn early_losses(events: [Event], settings: Settings, policy: Policy, lowest: Int
   (listing, rows)
 }
 
-fn size_options(settings: Settings, policy: Policy) -> Text {
-  "--old-max-bytes {settings.max_bytes} --old-backups {settings.backups} --new-max-bytes {policy.max_bytes}"
-}
-
-fn keep_options(bytes: Int, days: Int?) -> Text {
-  if days is some(limit) {
-    "--new-keep-bytes {bytes} --new-keep-days {limit}"
-  } else {
-    "--new-keep-bytes {bytes}"
-  }
-}
-
 fn suggested_limits(report: Str) -> (Int, Int) {
   words = report.words().list().last_items(4)
   (
@@ -699,18 +674,16 @@ fn suggested_limits(report: Str) -> (Int, Int) {
 }
 
 // Checks the verdict against the models, and that --protect changes nothing else.
-fn expect_true_verdict(source: Str, settings: Settings, policy: Policy, lowest: Int) {
+fn expect_true_verdict(source: Str, limits: GivenLimits, lowest: Int) {
   events = script.parse(source)
-  options = "{size_options(settings, policy)} {keep_options(policy.keep_bytes, policy.keep_days)}"
-    + " --new-keep-error-days {policy.keep_error_days}"
+  options = limits.options()
   if logged_in(events).is_empty() {
     return expect_refused(source, "{options} --protect {levels[lowest]}", no_messages)
   }
 
   with_script(source, () => {
     outcome = run_command("script --out out {options} --protect {levels[lowest]}")
-    expect old_folder() == models.old_folder(settings, events)
-    expect new_folder() == models.new_folder(policy, events)
+    expect_modeled_folders(events, limits)
 
     sections = outcome.stdout.split_text("\n\n").list()
     plain = run_command("script --out plain {options}").stdout
@@ -719,7 +692,7 @@ fn expect_true_verdict(source: Str, settings: Settings, policy: Policy, lowest: 
     expect sections.size == 7 and outcome.stderr == ""
     expect sections[..4].join("\n\n") == plain[..4].join("\n\n")
 
-    (listing, rows) = early_losses(events, settings, policy, lowest)
+    (listing, rows) = early_losses(events, limits, lowest)
     expect sections[4] == listing
     expect sections[5] == rows
     passes = listing.ends_with("or above: none")
@@ -727,7 +700,8 @@ fn expect_true_verdict(source: Str, settings: Settings, policy: Policy, lowest: 
     (bytes, days) = suggested_limits(outcome.stdout)
     word = if passes { "PASS" } else { "FAIL" }
     expect sections[6]
-      == clock_warning(events) + "Smallest limits that pass: {keep_options(bytes, days)}\n{word}\n"
+      == clock_warning(events)
+        + "Smallest limits that pass: --new-keep-bytes {bytes} --new-keep-days {days}\n{word}\n"
   })
 }
 
@@ -736,24 +710,28 @@ type LevelIndex = Int where 0 <= it <= 3
 test "the verdict goes by what each logger still had after every line" (
   moves: List<samples.Move>,
   old_max_bytes: samples.FileLimit,
-  backups: Backups,
-  max_bytes: samples.FileLimit,
+  old_backups: Backups,
+  new_max_bytes: samples.FileLimit,
   keep_bytes: samples.Room,
   keep_days: samples.Days?,
   keep_error_days: samples.Days,
   lowest: LevelIndex,
 ) with scenarios {
-  settings = Settings { max_bytes: old_max_bytes, backups }
-  expect_true_verdict(
-    samples.source(moves),
-    settings,
-    Policy { max_bytes, keep_bytes, keep_days, keep_error_days },
-    lowest,
-  )
+  limits = GivenLimits {
+    old_max_bytes,
+    old_backups,
+    new_max_bytes,
+    keep_bytes,
+    keep_days,
+    keep_error_days,
+  }
+
+  expect_true_verdict(samples.source(moves), limits, lowest)
 }
 
 // Reruns the command with the limits that it suggests, and with less.
-fn expect_smallest_limits(source: Str, options: Str) {
+fn expect_smallest_limits(source: Str, limits: GivenLimits, level: Str) {
+  options = "{limits.options()} --protect {level}"
   if logged_in(script.parse(source)).is_empty() {
     return expect_refused(source, options, no_messages)
   }
@@ -770,8 +748,8 @@ fn expect_smallest_limits(source: Str, options: Str) {
 
     for index, (keep_bytes, keep_days, exit_code) in reruns {
       if keep_bytes < 0 or keep_days == -1 { continue }
-      rerun =
-        run_command("script --out out-{index} {options} {keep_options(keep_bytes, keep_days)}")
+      tried = GivenLimits { ..limits, keep_bytes, keep_days }
+      rerun = run_command("script --out out-{index} {tried.options()} --protect {level}")
       expect rerun.exit_code == exit_code
       expect suggested_limits(rerun.stdout) == (bytes, days)
     }
@@ -781,17 +759,13 @@ fn expect_smallest_limits(source: Str, options: Str) {
 test "a rerun passes with the suggested limits, and fails with a byte or a day less" (
   moves: List<samples.Move>,
   old_max_bytes: samples.FileLimit,
-  backups: Backups,
-  max_bytes: samples.FileLimit,
+  old_backups: Backups,
+  new_max_bytes: samples.FileLimit,
   keep_error_days: samples.Days,
   protects_info: Bool,
 ) with scenarios {
-  expect_smallest_limits(
-    samples.source(moves),
-    "--old-max-bytes {old_max_bytes} --old-backups {backups} --new-max-bytes {max_bytes}"
-      + " --new-keep-error-days {keep_error_days}"
-      + " --protect {if protects_info { "INFO" } else { "WARN" }}",
-  )
+  limits = GivenLimits { old_max_bytes, old_backups, new_max_bytes, keep_error_days }
+  expect_smallest_limits(samples.source(moves), limits, if protects_info { "INFO" } else { "WARN" })
 }
 
 test "the suggested limits hold when the clock jumps between its first and last days"
@@ -804,7 +778,7 @@ test "the suggested limits hold when the clock jumps between its first and last 
     9999-12-31 23:59:59 INFO c
     0000-01-09 00:00:00 INFO d
     """
-  expect_smallest_limits(source, "--old-backups {each(1, 2, 5)} --protect {each("INFO", "WARN")}")
+  expect_smallest_limits(source, GivenLimits { old_backups: each(1, 2, 5) }, each("INFO", "WARN"))
 }
 
 test "each level protects itself and those above it" with scenarios {
@@ -815,8 +789,8 @@ test "each level protects itself and those above it" with scenarios {
     2027-01-06 09:00:03 INFO d
     2027-01-06 09:00:04 DEBUG e
     """
-  policy = Policy { max_bytes: 1, keep_bytes: each(0, 56, 84), keep_days: none }
-  expect_true_verdict(source, Settings { max_bytes: 1, backups: 3 }, policy, each(0..4))
+  limits = GivenLimits { old_max_bytes: 1, old_backups: 3, keep_bytes: each(0, 56, 84) }
+  expect_true_verdict(source, limits, each(0..4))
 }
 
 test "a message that's lost early can't send commands to the terminal" with scenarios {
@@ -953,9 +927,10 @@ test "the days for an ERROR change nothing unless there's a shorter limit on day
 test "the suggested limits go by the days for an ERROR, even if this run has no limit on days"
     with scenarios {
   (days, suggested) = each((7, 0), (6, 7))
-  options = "--new-keep-error-days {days} --protect {each("INFO", "ERROR")}"
+  (limits, level) = (GivenLimits { keep_error_days: days }, each("INFO", "ERROR"))
+  options = "{limits.options()} --protect {level}"
   expect_in_report(incident, options, "pass: --new-keep-bytes 74 --new-keep-days {suggested}\n")
-  expect_smallest_limits(incident, options)
+  expect_smallest_limits(incident, limits, level)
 }
 
 const disk_failure = """
