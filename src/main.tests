@@ -5,7 +5,7 @@ import ./end_to_end/given_limits { GivenLimits }
 import ./line_format { LineFormat }
 import ./models
 import ./old_logger { OldLogger }
-import ./samples
+import ./samples { Folder }
 
 const night: Str = embed "../examples/night.txt"
 const night_report: Str = embed "../examples/night.report"
@@ -275,12 +275,8 @@ test "whichever read or write fails, the command says so or gives a true report"
   })
 }
 
-// The name and contents of each file, oldest first.
-type Folder = List<(Text, Text)>
-
 fn old_folder() -> Folder {
-  files = old_logger.stored_files(grants.writable("out"))
-  files.map(file => (copy file.name, file.contents.utf8_lossy()))
+  samples.folder_of(old_logger.stored_files(grants.writable("out")))
 }
 
 fn new_folder() -> Folder {
@@ -541,12 +537,10 @@ fn expect_true_report(source: Str, limits: GivenLimits) {
   })
 }
 
-type Backups = Int where 0 <= it <= 3
-
 test "the report's difference, files, totals and losses are what can be read in the folders" (
   moves: List<samples.Move>,
   old_max_bytes: samples.FileLimit,
-  old_backups: Backups,
+  old_backups: samples.Backups,
   new_max_bytes: samples.FileLimit?,
   keep_bytes: samples.Room?,
   keep_days: samples.Days?,
@@ -710,7 +704,7 @@ type LevelIndex = Int where 0 <= it <= 3
 test "the verdict goes by what each logger still had after every line" (
   moves: List<samples.Move>,
   old_max_bytes: samples.FileLimit,
-  old_backups: Backups,
+  old_backups: samples.Backups,
   new_max_bytes: samples.FileLimit,
   keep_bytes: samples.Room,
   keep_days: samples.Days?,
@@ -759,7 +753,7 @@ fn expect_smallest_limits(source: Str, limits: GivenLimits, level: Str) {
 test "a rerun passes with the suggested limits, and fails with a byte or a day less" (
   moves: List<samples.Move>,
   old_max_bytes: samples.FileLimit,
-  old_backups: Backups,
+  old_backups: samples.Backups,
   new_max_bytes: samples.FileLimit,
   keep_error_days: samples.Days,
   protects_info: Bool,

@@ -6,11 +6,10 @@ with Fs, Disk, FileInfo, FileControl = FakeDisk.new()
 
 const roomy = Policy { max_bytes: 1000, keep_bytes: 1000, keep_days: none }
 
-// Returns the name and contents of each file that's left.
-fn files_after(policy: Policy, events: [Event]) -> List<(Text, Text)> {
+fn files_after(policy: Policy, events: [Event]) -> samples.Folder {
   folder = io.Folder.open_or_create("new")
   _ = replay(folder, policy, events)
-  stored_files(folder).map(file => (copy file.name, file.contents.utf8_lossy()))
+  samples.folder_of(stored_files(folder))
 }
 
 test "a restart writes the count and carries on in the same file, and a new day doesn't" {
@@ -110,8 +109,7 @@ fn expect_as_modeled(policy: Policy, events: [Event]) {
   folder = io.Folder.open_or_create("new")
   history = replay(folder, policy, events)
   stored = stored_files(folder)
-  expect stored.map(file => (copy file.name, file.contents.utf8_lossy()))
-    == models.new_folder(policy, events)
+  expect samples.folder_of(stored) == models.new_folder(policy, events)
   expect audit.check(history, terms(policy), audit.accepted_messages(events), stored).names.size
     == stored.size
 }

@@ -1,15 +1,11 @@
 // These tests call the real C code, which writes to a temporary folder.
 import ./changes { Written }
 import ./models
-import ./samples
+import ./samples { second }
 
 const roomy = Settings { max_bytes: 1000, backups: 20 }
 
-fn second(count: Int) -> Moment { Moment.from_seconds(count) }
-
-fn files_in(out: grants.Writable) -> List<(Text, Text)> {
-  stored_files(out).map(file => (copy file.name, file.contents.utf8_lossy()))
-}
+fn files_in(out: grants.Writable) -> samples.Folder { samples.folder_of(stored_files(out)) }
 
 test "a file is closed only once it has reached the limit, and the oldest is pruned" {
   out = grants.writable("out")
@@ -79,12 +75,10 @@ fn expect_as_modeled(settings: Settings, events: [Event]) {
   expect audited.names.size == min(history.files.size, settings.backups + 1)
 }
 
-type Backups = Int where 0 <= it <= 4
-
 test "any script leaves the files that the model does, and passes the audit" (
   moves: List<samples.Move>,
   max_bytes: samples.FileLimit,
-  backups: Backups,
+  backups: samples.Backups,
 ) {
   expect_as_modeled(Settings { max_bytes, backups }, samples.events(moves))
 }
@@ -93,7 +87,7 @@ test "any script leaves the files that the model does, and passes the audit" (
 test "files are started and pruned in the very call that says so" (
   moves: List<samples.Move>,
   max_bytes: samples.FileLimit,
-  backups: Backups,
+  backups: samples.Backups,
 ) {
   out = grants.writable("out")
   settings = Settings { max_bytes, backups }

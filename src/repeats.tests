@@ -1,4 +1,4 @@
-fn second(count: Int) -> Moment { Moment.from_seconds(count) }
+import ./samples { second }
 
 fn info(text: Str) -> Message { Message { level: :info, text } }
 

@@ -1,6 +1,6 @@
-// Builds scripts and histories for tests. There are few messages, so that they often repeat.
+// Builds the scripts, limits, histories and folders that several modules' tests use.
 import time
-import ./changes { Change, Written }
+import ./changes { Change, StoredFile, Written }
 import ./history { History }
 import ./script { Event }
 
@@ -13,6 +13,7 @@ pub table Tick | seconds: Int {
   second_back  | -1
 }
 
+// There are few messages, so that they often repeat.
 pub table Happening | words: Str {
   short             | "INFO a"
   short_again       | "INFO a"
@@ -32,6 +33,16 @@ pub data Move { tick: Tick, happening: Happening }
 pub type FileLimit = Int where 1 <= it <= 150
 pub type Room = Int where 0 <= it <= 400
 pub type Days = Int where 0 <= it <= 8
+pub type Backups = Int where 0 <= it <= 4
+
+// The name and contents of each file, oldest first.
+pub type Folder = List<(Text, Text)>
+
+pub fn folder_of(stored: [StoredFile]) -> Folder {
+  stored.map(file => (copy file.name, file.contents.utf8_lossy()))
+}
+
+pub fn second(count: Int) -> Moment { Moment.from_seconds(count) }
 
 pub fn source(moves: [Move]) -> Text {
   var source = "", now = time.parse("2027-01-06T23:59:57Z") else panic("this time is valid")
