@@ -1,21 +1,18 @@
 // These tests run the real main on a simulated machine, with the real C code.
-import server/scenarios { CommandResult, main_host, read_file, run_command, start_command }
+import server/scenarios { CommandResult, main_host, read_file, run_command }
+import ./samples { Folder }
 import ./end_to_end/given_limits { GivenLimits }
 import ./end_to_end/report_model {
   LevelIndex, expect_smallest_limits, expect_true_report, expect_true_verdict,
 }
-import ./line_format { LineFormat }
-import ./models
-import ./old_logger { OldLogger }
-import ./samples { Folder }
 
-const night: Str = embed "../examples/night.txt"
-const night_report: Str = embed "../examples/night.report"
-const crash_loop: Str = embed "../examples/crash_loop.txt"
+pub const night: Str = embed "../examples/night.txt"
+pub const night_report: Str = embed "../examples/night.report"
+pub const crash_loop: Str = embed "../examples/crash_loop.txt"
 const crash_loop_report: Str = embed "../examples/crash_loop.report"
 const saved_reports = embed "end_to_end/reports/"
 
-const three_lines = """
+pub const three_lines = """
   2027-01-06 09:00:00 INFO a
   2027-01-06 09:00:01 INFO b
   2027-01-06 09:00:02 INFO c
@@ -39,12 +36,8 @@ pub fn new_folder() -> Folder {
   })
 }
 
-fn refusal(message: Str) -> CommandResult {
+pub fn refusal(message: Str) -> CommandResult {
   CommandResult { exit_code: 2, stderr: "rehearse: {message}\n" }
-}
-
-fn failure(message: Str) -> CommandResult {
-  CommandResult { exit_code: 1, stderr: "rehearse: {message}\n" }
 }
 
 pub fn expect_refused(source: Str, options: Str, message: Str) {
@@ -63,7 +56,7 @@ fn expect_in_report(source: Str, options: Str, expected: Str) {
 }
 
 // Compares the whole report. `says` is the part of it that the test is about.
-fn expect_report(source: Str, options: Str, says: Str, whole: Str, exit_code: Int = 0) {
+pub fn expect_report(source: Str, options: Str, says: Str, whole: Str, exit_code: Int = 0) {
   with_script(source, () => {
     outcome = run_command("script --out out {options}")
     expect outcome == CommandResult { exit_code, stdout: whole }
@@ -72,7 +65,7 @@ fn expect_report(source: Str, options: Str, says: Str, whole: Str, exit_code: In
 }
 
 // Returns the text of end_to_end/reports/NAME.report.
-fn saved_report(name: Str) -> Text {
+pub fn saved_report(name: Str) -> Text {
   (_, contents) = saved_reports.first_where(file => file.0 == "{name}.report")
     else panic("the test names a saved report")
   contents.utf8_lossy()
@@ -186,109 +179,6 @@ test "a message can't send commands to the terminal" with scenarios {
   expect_in_report(source, "--old-max-bytes 60", "INFO  c#033[2J\u{fffd}\n")
 }
 
-test "a script that's missing or has a mistake is refused" with scenarios {
-  with_script("2027-01-06 09:00:00 INFO a\nhello\n", () => {
-    expect run_command("other --out out") == refusal("\"other\": no such file or folder")
-    expect run_command("script --out out")
-      == refusal("script line 2: expected a date such as 2027-01-06")
-    expect read_file("out/new/app-000001-2027-01-06.log") is none
-  })
-}
-
-test "limits that make no sense are refused" with scenarios {
-  with_script(three_lines, () => {
-    for options in [
-      "--old-max-bytes 0", "--new-max-bytes 0", "--old-backups -1", "--new-keep-days -1",
-    ] {
-      expect run_command("script --out out {options}").exit_code == 2
-    }
-
-    expect run_command("script --out out --old-backups 1000000000000000")
-      == refusal("the old limits are too large to be a default, so give --new-keep-bytes")
-  })
-}
-
-test "an earlier rehearsal is left alone" with scenarios {
-  folder = each("out/old", "out/new")
-  scenarios.run(
-    main,
-    autostart: false,
-    files: [("script", three_lines), ("{folder}/app.log", "mine")],
-    () => {
-      expect run_command("script --out out") == refusal("\"{folder}\": it already exists")
-      expect read_file("{folder}/app.log") == "mine"
-    },
-  )
-}
-
-test "of several runs at the same time, just one gets the folders" with scenarios {
-  with_script(three_lines, () => simulate(only: [], () => {
-    runs = List.filled_by(3, _ => start_command("script --out out"))
-    expect runs.map(run => run.wait_for_exit(1m) else 255).sorted() == [0, 2, 2]
-    expect read_file("out/new/app-000001-2027-01-06.log")
-      == "{three_lines.replace("INFO", "INFO ")}\n"
-  }))
-}
-
-test "there's no report if the disk fills up" with scenarios {
-  with_script(three_lines, () => {
-    main_host().edit_disk(disk => disk.free_bytes = 30)
-    expect run_command("script --out out")
-      == failure("the new logger failed: \"out/new/app-000001-2027-01-06.log\": the disk is full")
-  })
-}
-
-test "there's no report if the old logger meets an I/O error" with scenarios {
-  with_script(three_lines, () => {
-    // Opening a logger makes its folder. So app.log is a folder here, and can't be pruned.
-    settings = Settings { max_bytes: 1, backups: 0 }
-    for folder in ["old", "old/app.log"] {
-      _ = old_logger.Logger.open(grants.writable("out"), folder, settings)
-    }
-
-    expect run_command("script --out out --old-backups 0")
-      == failure("the old logger failed: Is a directory")
-  })
-}
-
-test "there's no report if the old logger fails its audit" with scenarios {
-  with_script(three_lines, () => {
-    OldLogger.read_folder.answer_next([])
-    expect run_command("script --out out")
-      == failure("the old logger left files that aren't the newest ones it wrote")
-  })
-}
-
-test "there's no report if the new logger fails its audit" with scenarios {
-  with_script("2027-01-06 09:00:00 INFO a", () => {
-    // The line is formatted once for the audit, and then by the new logger.
-    LineFormat.format.answer_next("2027-01-06 09:00:00 INFO  a\n")
-    LineFormat.format.answer_next("2027-01-06 09:00:00 INFO  b\n")
-    expect run_command("script --out out")
-      == failure("the new logger wrote a line that isn't its message")
-  })
-}
-
-test "whichever read or write fails, the command says so or gives a true report" with scenarios {
-  with_script(night, () => {
-    outcome = simulate(
-      only: [:error],
-      () => run_command("script --out out --old-max-bytes 120 --old-backups 2"),
-    )
-    if outcome.exit_code == 0 {
-      expect outcome == CommandResult { stdout: night_report }
-      policy = Policy { max_bytes: 120, keep_bytes: 240, keep_days: none }
-      expect new_folder() == models.new_folder(policy, script.parse(night))
-    } else if outcome.stderr.starts_with("rehearse: the report is incomplete: ") {
-      expect outcome.exit_code == 1 and night_report.starts_with(outcome.stdout)
-    } else {
-      expect outcome.stdout == "" and outcome.stderr.starts_with("rehearse: ")
-      expect outcome.exit_code
-        == if outcome.stderr.starts_with("rehearse: the new logger failed: ") { 1 } else { 2 }
-    }
-  })
-}
-
 test "the report's difference, files, totals and losses are what can be read in the folders" (
   moves: List<samples.Move>,
   old_max_bytes: samples.FileLimit,
@@ -333,14 +223,6 @@ test "the same holds when the clock jumps between its first and last days" with 
     0000-01-09 00:00:00 INFO b
     """
   expect_true_report(source, GivenLimits { keep_days: 1 })
-}
-
-test "--protect takes only the four levels, as a script spells them" with scenarios {
-  with_script(three_lines, () => {
-    expect run_command("script --out out --protect={each("FATAL", "warn", "REPEAT", "2", "")}")
-      == refusal("--protect has to be DEBUG, INFO, WARN or ERROR (see --help)")
-    expect new_folder().is_empty()
-  })
 }
 
 test "the verdict goes by what each logger still had after every line" (
@@ -471,36 +353,8 @@ test "the suggested days allow for a clock that goes backward" with scenarios {
   )
 }
 
-const failed_export = "# The export failed.\n2027-03-01 09:00:00 restart\n"
-
-test "--protect refuses a script with no messages" with scenarios {
-  source = each("", " \r\n", "# nothing yet\n", failed_export)
-  expect_refused(source, "--protect {each("INFO", "WARN")}", no_messages)
-}
-
-test "without --protect, a script with no messages gets its report" with scenarios {
-  expect_report(
-    failed_export,
-    "",
-    says: "Rehearsed 0 messages and 1 restart.",
-    whole: saved_report("no_messages"),
-  )
-}
-
 test "a script passes if it has messages, but no messages at the protected level" with scenarios {
   expect_in_report(three_lines, "--new-max-bytes 1 --new-keep-bytes 0 --protect WARN", "\nPASS\n")
-}
-
-test "--new-keep-error-days refuses what --new-keep-days does, before any log is written"
-    with scenarios {
-  value = each("-1", "", "7d", "1.5", "72057594037927937", "99999999999999999999")
-  with_script(three_lines, () => {
-    for_days = run_command("script --out out --new-keep-days={value}").stderr
-    expect for_days.contains("--new-keep-days")
-    expect run_command("script --out out --new-keep-error-days={value}")
-      == CommandResult { exit_code: 2, stderr: for_days.replace("keep-days", "keep-error-days") }
-    expect new_folder().is_empty()
-  })
 }
 
 test "--help lists --new-keep-error-days" with scenarios {
@@ -677,49 +531,6 @@ test "one mistyped year gets a warning, even on a restart" with scenarios {
     "--new-keep-days 1 --new-keep-bytes 0",
     says: "Warning: the clock goes back 1 time, furthest at script line 6,",
     whole: saved_report("mistyped_year"),
-  )
-}
-
-test "--protect can't be given twice, to cancel a stricter level" with scenarios {
-  expect_refused(
-    "2027-03-01 09:00:00 WARN disk is slow\n2027-03-02 09:00:00 INFO all quiet\n",
-    "--new-keep-days 0 --protect WARN --protect ERROR",
-    "--protect was given twice (see --help)",
-  )
-}
-
-test "no option can be given twice, even with the same value" with scenarios {
-  options = "--old-max-bytes 9 --old-backups 5 --new-max-bytes 9 --new-keep-bytes 9"
-    + " --new-keep-days 9 --new-keep-error-days 0 --protect WARN"
-  all = "--out out {options}"
-  words = all.words().list()
-  at = 2 * each(0..words.size / 2)
-  expect_refused(
-    three_lines,
-    "{options} {words[at]}{each(" ", "=")}{words[at + 1]}",
-    "{words[at]} was given twice (see --help)",
-  )
-}
-
-fn carriage_returns_in(line_number: Int) -> Text {
-  "script line {line_number}: lines have to end in a line feed, and not just a carriage return"
-}
-
-test "the crash loop is refused if its lines end in only a carriage return" with scenarios {
-  // It would be read as one comment, or without its first line as one message.
-  source = crash_loop.lines()[each(0, 1)..].join("\r") + "\r"
-  options = "--old-backups 3 --new-keep-days 2 {each("--protect WARN", "")}"
-  expect_refused(source, options, carriage_returns_in(1))
-}
-
-test "a carriage return is part of its message if the script has other lines" with scenarios {
-  source =
-    "2027-03-01 09:00:00 INFO copied 50%\rcopied 100%\r\n2027-03-01 09:00:01 WARN disk is slow\r\n"
-  expect_report(
-    source,
-    "--protect ERROR",
-    says: "Rehearsed 2 messages and 0 restarts.",
-    whole: saved_report("carriage_return_in_text"),
   )
 }
 
