@@ -20,6 +20,11 @@ test "a message may be empty, or look like a restart" {
   expect parse("2027-01-06 09:00:00 INFO {text}")[0].action == :log(Message { level: :info, text })
 }
 
+test "spaces, tabs and form feeds around a message's text are dropped" {
+  expect parse("2027-01-06 09:00:00 INFO \t\x0c a\x0cb \x0c\t")[0].action
+    == :log(Message { level: :info, text: "a\x0cb" })
+}
+
 test "the clock may go backward, and cover every four-digit year" {
   events = parse("9999-12-31 23:59:59 restart\n0000-01-01 00:00:00 restart")
   expect events.map(event => event.at)

@@ -68,6 +68,24 @@ test "a script that's missing or has a mistake is refused" with scenarios {
   })
 }
 
+test "a refusal's line number counts comments and blank lines" with scenarios {
+  source = """
+    # A leap day in the wrong year.
+    2027-02-28 09:00:00 INFO started
+
+    2027-02-29 09:00:00 INFO all quiet
+    """
+  expect_refused(source, "", "script line 4: expected a date such as 2027-01-06")
+}
+
+test "a tab in place of a space between fields is refused" with scenarios {
+  expect_refused(
+    "2027-03-01 09:00:00 INFO started\n2027-03-01 09:00:01 WARN\tdisk is slow\n",
+    "",
+    "script line 2: expected DEBUG, INFO, WARN, ERROR or restart after the time",
+  )
+}
+
 const failed_export = "# The export failed.\n2027-03-01 09:00:00 restart\n"
 
 test "--protect refuses a script with no messages" with scenarios {
@@ -112,6 +130,13 @@ test "an earlier rehearsal is left alone" with scenarios {
     write_file("{folder}/app.log", "mine")
     expect run_command("script --out out") == refusal("\"{folder}\": it already exists")
     expect read_file("{folder}/app.log") == "mine"
+  })
+}
+
+test "a second rehearsal in the same folder is refused" with scenarios {
+  with_script(three_lines, () => {
+    expect run_command("script --out out --old-backups 0 --new-keep-bytes 1000").exit_code == 0
+    expect run_command("script --out out") == refusal("\"out/old\": it already exists")
   })
 }
 

@@ -101,17 +101,18 @@ test "a file that only one logger kept comes before a later file whose lines dif
 test "a message that reads like a count is one message, so one logger may run out of files"
     with scenarios {
   source = """
-    2027-01-06 09:00:00 INFO last message repeated 2 times
-    2027-01-07 09:00:00 INFO last message repeated 2 times
-    2027-01-07 09:00:00 INFO last message repeated 2 times
+    2027-03-01 09:00:00 INFO last message repeated 2 times
+    2027-03-02 09:00:00 INFO last message repeated 2 times
+    2027-03-02 09:00:00 INFO last message repeated 2 times
     """
-  expect_in_report(
+  expect_report(
     source,
     "--old-max-bytes 1",
-    each(
+    says: each(
       "first differ in file 3, at line 1.\n  old has no such file.\n",
       "old: 1 written in full + 2 counted as repeats = 3 messages; 3 kept, 0 lost\n",
     ),
+    whole: saved_report("text_like_a_count"),
   )
 }
 
@@ -142,6 +143,54 @@ test "a file that yesterday's count pushes out is aged by the count's day" with 
       "line 1  pruned at script line 3 (size limit, no room)\n",
       "line 2  pruned at script line 3 (day change, too old)\n",
     ),
+  )
+}
+
+test "what both loggers lose is counted, and not listed" with scenarios {
+  source = """
+    2027-03-01 09:00:00 INFO a
+    2027-03-01 09:00:01 INFO b
+    2027-03-01 09:00:02 INFO c
+    2027-03-01 09:00:03 INFO d
+    2027-03-01 09:00:04 INFO e
+    """
+  expect_report(
+    source,
+    "--old-max-bytes 56 --old-backups 1",
+    says: "Lost by both: 2 messages, from script lines 1-2",
+    whole: saved_report("same_losses"),
+  )
+}
+
+test "an old-style count doesn't keep its repeats once their text is pruned" with scenarios {
+  source = """
+    2027-03-01 23:59:58 ERROR no route
+    2027-03-01 23:59:59 ERROR no route
+    2027-03-02 00:00:01 ERROR no route
+    2027-03-02 00:00:05 INFO route is up
+    """
+  expect_report(
+    source,
+    "--old-backups 0 --new-keep-bytes 1000",
+    says: "ERROR no route  (its count is kept, but not its text)",
+    whole: saved_report("count_without_text"),
+  )
+}
+
+test "a lost message is listed as it was logged, however the script laid it out" with scenarios {
+  source = """
+    \u{feff}2027-03-01  09:00:00   WARN   café\tis full \t
+
+      # padded
+    2027-03-01 09:00:01 INFO
+    2027-03-01 09:00:02 INFO restart
+    2027-03-02 09:00:00 INFO all quiet
+    """
+  expect_report(
+    source,
+    "--new-keep-days 0",
+    says: "line 1: 2027-03-01 09:00:00 WARN  café#011is full\n",
+    whole: saved_report("loose_layout"),
   )
 }
 
