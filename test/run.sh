@@ -1,18 +1,7 @@
 #!/bin/sh
 # Tests the built program, $PROGRAM, on a real disk. It runs in an empty folder.
 set -eu
-
-# Runs a command, saves what it prints in the files report and err, and checks its exit code.
-expect_exit() {
-  expected_code=$1
-  shift
-  code=0
-  "$@" > report 2> err || code=$?
-  if [ "$code" != "$expected_code" ]; then
-    echo "$*: expected exit code $expected_code, but got $code: $(cat err)"
-    exit 1
-  fi
-}
+. "$(dirname "$0")/helpers.sh"
 
 cat > script <<'END'
 2027-01-06 23:59:50 INFO a
