@@ -183,22 +183,22 @@ pub fn Span.size(self) -> Size { @end - @first }
 pub data Shares { both: Span, only_old: Span, only_new: Span }
 
 // Sorts the lost messages by who lost them.
-pub fn share(before: Audited, after: Audited) -> Shares {
-  require before.history.message_count == after.history.message_count
-  claim every message in 0..before.history.message_count {
-    by_old = is_lost(before.history, before.summaries, message)
-    by_new = is_lost(after.history, after.summaries, message)
+pub fn share(old_side: Audited, new_side: Audited) -> Shares {
+  require old_side.history.message_count == new_side.history.message_count
+  claim every message in 0..old_side.history.message_count {
+    by_old = is_lost(old_side.history, old_side.summaries, message)
+    by_new = is_lost(new_side.history, new_side.summaries, message)
     result.both.has(message) == (by_old and by_new)
       and result.only_old.has(message) == (by_old and not by_new)
       and result.only_new.has(message) == (by_new and not by_old)
   }
 
   claim every span in [result.both, result.only_old, result.only_new] {
-    span.end <= before.history.message_count
+    span.end <= old_side.history.message_count
   }
 
-  old_total = of(before.history, before.summaries).total
-  new_total = of(after.history, after.summaries).total
+  old_total = of(old_side.history, old_side.summaries).total
+  new_total = of(new_side.history, new_side.summaries).total
   both = min(old_total, new_total)
   Shares {
     both: Span { first: 0, end: both },

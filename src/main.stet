@@ -149,14 +149,14 @@ fn run(options: Options) -> Bool {
   make_twin_folders(options.out.path()) catch e { fail Failure.refused("{e}") }
 
   accepted = audit.accepted_messages(events)
-  before = rehearse_old(grants.writable(options.out.path()), settings, events, accepted) catch e {
+  old_side = rehearse_old(grants.writable(options.out.path()), settings, events, accepted) catch e {
     fail Failure.failed(match e {
       glue.LibraryError(error) => "the old logger failed: {error.message}"
       Violation(violation) => "the old logger {violation.message}"
     })
   }
 
-  after = rehearse_new(options.out.path(), policy, events, accepted) catch e {
+  new_side = rehearse_new(options.out.path(), policy, events, accepted) catch e {
     fail Failure.failed(match e {
       io.Error(error) => "the new logger failed: {error}"
       Violation(violation) => "the new logger {violation.message}"
@@ -165,10 +165,10 @@ fn run(options: Options) -> Bool {
 
   verdict = options.protect.map(
     lowest => protection.judge(
-      before.audited, after.audited, accepted, lowest, policy.keep_error_days,
+      old_side.audited, new_side.audited, accepted, lowest, policy.keep_error_days,
     )
   )
-  io.with_stdout(add => add(report.text(before, after, events, accepted, verdict))) catch e {
+  io.with_stdout(add => add(report.text(old_side, new_side, events, accepted, verdict))) catch e {
     fail Failure.failed("the report is incomplete: {e}")
   }
 

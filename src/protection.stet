@@ -85,13 +85,13 @@ fn needed_until(
 // `lowest` is the lowest level that's protected. The suggested limits are for a rerun with these
 // `keep_error_days`.
 pub fn judge(
-  before: Audited,
-  after: Audited,
+  old_side: Audited,
+  new_side: Audited,
   accepted: [Accepted],
   lowest: Level,
   keep_error_days: Size,
 ) -> Verdict {
-  require before.history.message_count == after.history.message_count == accepted.size
+  require old_side.history.message_count == new_side.history.message_count == accepted.size
 
   // With no messages, any limits would pass.
   proved require not accepted.is_empty()
@@ -100,8 +100,8 @@ pub fn judge(
   claim result.passes() == every message in 0..accepted.size {
     every step: Step {
       not is_protected(accepted[message].message.level, lowest)
-        or losses.is_lost_by(before.history, before.summaries, step, message)
-        or not losses.is_lost_by(after.history, after.summaries, step, message)
+        or losses.is_lost_by(old_side.history, old_side.summaries, step, message)
+        or not losses.is_lost_by(new_side.history, new_side.summaries, step, message)
     }
   }
 
@@ -110,8 +110,8 @@ pub fn judge(
   claim every message in 0..accepted.size {
     (any loss in result.lost_early { loss.message == message })
       == (is_protected(accepted[message].message.level, lowest) and any step: Step {
-        losses.is_lost_by(after.history, after.summaries, step, message)
-          and not losses.is_lost_by(before.history, before.summaries, step, message)
+        losses.is_lost_by(new_side.history, new_side.summaries, step, message)
+          and not losses.is_lost_by(old_side.history, old_side.summaries, step, message)
       })
   }
 
@@ -122,15 +122,15 @@ pub fn judge(
   // Each one's two steps are the first by which the loggers have lost it.
   claim every loss in result.lost_early {
     every step: Step {
-      losses.is_lost_by(after.history, after.summaries, step, loss.message)
+      losses.is_lost_by(new_side.history, new_side.summaries, step, loss.message)
           == not step.is_before(loss.by_new)
-        and losses.is_lost_by(before.history, before.summaries, step, loss.message)
+        and losses.is_lost_by(old_side.history, old_side.summaries, step, loss.message)
           == not step.is_before(loss.by_old)
     }
   }
 
-  old_steps = losses.steps(before.history, before.summaries)
-  new_steps = losses.steps(after.history, after.summaries)
+  old_steps = losses.steps(old_side.history, old_side.summaries)
+  new_steps = losses.steps(new_side.history, new_side.summaries)
   early = early_losses(old_steps, new_steps)
   tallies = Level.all.map(level => Tally {
     level,
@@ -141,9 +141,10 @@ pub fn judge(
   })
 
   lost_early = early.filter(loss => is_protected(accepted[loss.message].message.level, lowest))
-  needs =
-    after.history.files.map(file => needed_until(file, after.history, old_steps, accepted, lowest))
-  smallest = suggestion.smallest(after.extents, needs, keep_error_days)
+  needs = new_side.history.files.map(
+    file => needed_until(file, new_side.history, old_steps, accepted, lowest)
+  )
+  smallest = suggestion.smallest(new_side.extents, needs, keep_error_days)
   Verdict { lowest, lost_early, tallies, smallest }
 }
 

@@ -57,25 +57,25 @@ fn Side.describe(self, place: Place, accepted: [Accepted]) -> Text {
   "  {path} has this, from script {source}:\n    {shown(entry.written.line)}\n"
 }
 
-fn lines_differ(before: Side, after: Side, place: Place, accepted: [Accepted]) -> Text {
+fn lines_differ(old_side: Side, new_side: Side, place: Place, accepted: [Accepted]) -> Text {
   "first differ in file {place.file + 1}, at line {place.line + 1}.\n"
-    + before.describe(place, accepted)
-    + after.describe(place, accepted)
+    + old_side.describe(place, accepted)
+    + new_side.describe(place, accepted)
 }
 
-fn one_survives(before: Side, after: Side, file: Size) -> Text {
-  path = before.path_of(file) else after.path_of(file) else panic("one of them kept the file")
+fn one_survives(old_side: Side, new_side: Side, file: Size) -> Text {
+  path = old_side.path_of(file) else new_side.path_of(file) else panic("one of them kept the file")
   "first differ in file {file + 1}, which survives only as {path}.\n"
 }
 
-fn difference(before: Side, after: Side, accepted: [Accepted]) -> Text {
-  match compare.first_difference(before.audited.history, after.audited.history) {
+fn difference(old_side: Side, new_side: Side, accepted: [Accepted]) -> Text {
+  match compare.first_difference(old_side.audited.history, new_side.audited.history) {
     none => "The files don't differ, apart from their names.\n"
-    some(:lines(place)) => "The files {lines_differ(before, after, place, accepted)}"
+    some(:lines(place)) => "The files {lines_differ(old_side, new_side, place, accepted)}"
     some(:pruning(file, none)) =>
-      "The same lines were written, but the files {one_survives(before, after, file)}"
-    some(:pruning(file, some(later))) => "The files {one_survives(before, after, file)}"
-      + "Their lines {lines_differ(before, after, later, accepted)}"
+      "The same lines were written, but the files {one_survives(old_side, new_side, file)}"
+    some(:pruning(file, some(later))) => "The files {one_survives(old_side, new_side, file)}"
+      + "Their lines {lines_differ(old_side, new_side, later, accepted)}"
   }
 }
 
@@ -164,11 +164,11 @@ fn Side.lost_alone(self, title: Str, span: Span, accepted: [Accepted]) -> Text {
   listing
 }
 
-fn final_losses(before: Side, after: Side, accepted: [Accepted]) -> Text {
-  shares = losses.share(before.audited, after.audited)
+fn final_losses(old_side: Side, new_side: Side, accepted: [Accepted]) -> Text {
+  shares = losses.share(old_side.audited, new_side.audited)
   lost_by_both(shares.both, accepted)
-    + before.lost_alone("the old logger", shares.only_old, accepted)
-    + after.lost_alone("the new policy", shares.only_new, accepted)
+    + old_side.lost_alone("the old logger", shares.only_old, accepted)
+    + new_side.lost_alone("the new policy", shares.only_new, accepted)
 }
 
 fn step_words(step: Step?) -> Text {
@@ -215,8 +215,8 @@ fn conclusion(verdict: Verdict) -> Text {
 
 // `verdict` is none if no level is protected.
 pub fn text(
-  before: Side,
-  after: Side,
+  old_side: Side,
+  new_side: Side,
   events: [Event],
   accepted: [Accepted],
   verdict: Verdict?,
@@ -225,13 +225,13 @@ pub fn text(
   warning = clock_warning(events)
   var sections: List<Text> = [
     "Rehearsed {messages(accepted.size)} and {restarts}.\n{warning}",
-    difference(before, after, accepted),
-    before.totals() + before.file_table(accepted),
-    after.totals() + after.file_table(accepted),
+    difference(old_side, new_side, accepted),
+    old_side.totals() + old_side.file_table(accepted),
+    new_side.totals() + new_side.file_table(accepted),
   ]
 
   match verdict {
-    none => sections.push(final_losses(before, after, accepted))
+    none => sections.push(final_losses(old_side, new_side, accepted))
     some(given) => sections.append([
       lost_early(given, accepted),
       level_table(given.tallies),
