@@ -177,11 +177,11 @@ rule here and what the audit below checks.
 - The new logger never replaces, renames or shortens a file, and removes only those that pruning
   picked.
 
-**The report and the verdict.** These go by each logger's *record* of what it wrote and pruned, and
-when. The audit checks the record against the folder at the end, but takes the logger's word for the
-script line at which it pruned. It's only tested that the two records aren't mixed up, and that the
+**The report and the verdict.** These go by each logger's *history* of what it wrote and pruned, and
+when. The audit checks the history against the folder at the end, but takes the logger's word for the
+script line at which it pruned. It's only tested that the two histories aren't mixed up, and that the
 answers are printed rightly, including the word PASS or FAIL.
-- In a record, each message belongs to exactly one line, in order: its own, or a count of repeats.
+- In a history, each message belongs to exactly one line, in order: its own, or a count of repeats.
 - A message is called lost just when its line was pruned, or is an old-style count with no message
   left before it.
 - A message that isn't called lost has a kept line with its level and text. That relies on the line
@@ -192,7 +192,7 @@ answers are printed rightly, including the word PASS or FAIL.
   one that's named. So is the first line that differs.
 - `--protect` passes just when, after every script line and at the end, the new policy still had
   every protected message that the old logger had. If it fails, the exit code after the report is 3.
-- There's no verdict, and so no pass, unless both records have at least one message.
+- There's no verdict, and so no pass, unless both histories have at least one message.
 - The list of early losses has just the protected messages that were lost early, once each and in
   order, and the point at which each logger lost them.
 
@@ -220,7 +220,7 @@ same time can't both get them.
 
 ## What's checked on each run
 Nothing is proved about the C code, which runs in a sandbox that can write only below `--out`.
-There's no report unless each logger's record passes an audit:
+There's no report unless each logger's history passes an audit:
 - Its lines and repeat counts, including the pruned ones, match the script's messages in order.
 - Each count's own line gives the number of repeats and their level. A `REPEAT` line also gives
   their text, and the time of the last.
@@ -233,10 +233,10 @@ The audit would pass a file that's too large or spans two days, or one that was 
 before the end. It uses the same options, script reader and line format as the loggers, so it can't
 catch a mistake in those.
 
-It's proved that a record passes only if it meets the first of these checks, the rule on pruning and
+It's proved that a history passes only if it meets the first of these checks, the rule on pruning and
 the comparison with the files that were read back. The rest of the audit is only tested: reading a
 count's line, finding each file's size, day and whole text, reading the folder, and that a good
-record passes.
+history passes.
 
 ## What's only tested
 - Reading the script, turning the options into limits, and the line format.
@@ -244,7 +244,7 @@ record passes.
   whose options or script are refused makes neither folder.
 - The files' names, when each logger really rotates, and how the old one dates a count. Generated
   scripts compare each logger's folder with a plain model (src/models.tests).
-- When each logger prunes. The old one's record is compared with its folder after every call. The
+- When each logger prunes. The old one's history is compared with its folder after every call. The
   new one prunes at the line that starts a file, so its closed files fit after every script line.
 - The report's wording. Generated scripts and options compare each of its sections with the models,
   and with what can be read in the folders.

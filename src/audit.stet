@@ -2,7 +2,7 @@
 // about the C logger, so both loggers are held to the rules here, on every run.
 import time
 import ./changes { StoredFile, Summaries }
-import ./history { Entry, History, LogFile, Violation }
+import ./history { Entry, History, WrittenFile, Violation }
 import ./line_format { Line, LineFormat }
 import ./retention { Extent, Limits }
 import ./script { Event, Message }
@@ -91,7 +91,7 @@ fn check_entry(entry: Entry, summaries: Summaries, accepted: [Accepted]) {
 
 // A file is from the day that its first line gives. Its levels are taken from the script, so that a
 // logger which misreads its own lines is caught.
-fn extent_of(file: LogFile, accepted: [Accepted]) -> Extent {
+fn extent_of(file: WrittenFile, accepted: [Accepted]) -> Extent {
   first = file.entries.first() else fail Violation.empty_file
   day = time.Date.parse(first.written.line.first_bytes(date_size)) else fail Violation.wrong_line
   messages = accepted[file.first_message..file.end_message]
@@ -103,7 +103,7 @@ fn extent_of(file: LogFile, accepted: [Accepted]) -> Extent {
 }
 
 fn check_pruning(history: History, extents: [Extent], limits: Limits) {
-  match retention.judge(limits, extents, history.prunings) {
+  match retention.assess(limits, extents, history.prunings) {
     :within_limits => {}
     :pruned_too_much => fail Violation.pruned_too_much
     :kept_too_much => fail Violation.kept_too_much
@@ -141,17 +141,17 @@ pub fn check(
 
   // Nothing passes unless its pruning was found to be within its limits, and its folder compared.
   claim if succeeds {
-    any retention.judge(limits, extents, prunings) returned verdict {
+    any retention.assess(limits, extents, prunings) returned finding {
       limits == terms.limits
         and extents == result.extents
         and prunings == result.history.prunings
-        and verdict is :within_limits
+        and finding is :within_limits
     }
   }
 
   claim if succeeds { holds_kept_files(result.history, stored) }
 
-  // A file is judged as holding an ERROR just when one of its lines stands for one.
+  // A file counts as holding an ERROR just when one of its lines stands for one.
   claim if succeeds {
     every index, file in result.history.files {
       result.extents[index].holds_error == any message in file.first_message..file.end_message {

@@ -1,16 +1,16 @@
 // Finds where two histories part.
-import ./history { History, LogFile }
+import ./history { History, WrittenFile }
 import ./line_format { Line }
 
 // Both count from 0, and `file` counts pruned files too.
 pub data Place { file: Size, line: Size }
 
-fn line_count(files: [LogFile], file: Size) -> Size {
+fn line_count(files: [WrittenFile], file: Size) -> Size {
   if file < files.size { files[file].entries.size } else { 0 }
 }
 
 // Whether both have the same line there, or neither has a line there.
-fn agree_at(a: [LogFile], b: [LogFile], file: Size, line: Size) -> Bool {
+fn agree_at(a: [WrittenFile], b: [WrittenFile], file: Size, line: Size) -> Bool {
   if line >= line_count(a, file) or line >= line_count(b, file) {
     return line >= line_count(a, file) and line >= line_count(b, file)
   }
@@ -19,12 +19,12 @@ fn agree_at(a: [LogFile], b: [LogFile], file: Size, line: Size) -> Bool {
 }
 
 // The claim has its own terms, so that a slip in the helpers above can't change it too.
-spec fn line_at(files: [LogFile], file: Int, line: Int) -> Line? {
+spec fn line_at(files: [WrittenFile], file: Int, line: Int) -> Line? {
   files.get(file)?.entries.get(line)?.written.line
 }
 
 // Pairs the files in the order that they were started, since their names never match.
-fn first_unequal_line(a: [LogFile], b: [LogFile]) -> Place? {
+fn first_unequal_line(a: [WrittenFile], b: [WrittenFile]) -> Place? {
   claim if result is some(place) {
     line_at(a, place.file, place.line) != line_at(b, place.file, place.line)
   }

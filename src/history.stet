@@ -23,7 +23,7 @@ pub spec fn Entry.stands_for(self, message: Int) -> Bool {
 }
 
 // Its lines stand for the messages in `first_message..end_message`.
-pub type LogFile {
+pub type WrittenFile {
   pub readonly cause: Cause,
   pub readonly started: Step,
   pub readonly entries: List<Entry> = [],
@@ -51,7 +51,7 @@ pub data Pruning { step: Step, open_file: Size }
 
 // Files are oldest first, and `prunings[i]` says how `files[i]` was removed.
 pub type History {
-  pub readonly files: List<LogFile> = [],
+  pub readonly files: List<WrittenFile> = [],
   pub readonly prunings: List<Pruning> = [],
   pub readonly message_count: Size = 0,
   pub readonly now: Step = :line(0),
@@ -100,7 +100,7 @@ pub fn History.record(edit self, step: Step, changes: [Change]) {
   @now = step
   for change in changes {
     match change {
-      :started(cause) => @files.push(LogFile {
+      :started(cause) => @files.push(WrittenFile {
         cause,
         started: step,
         first_message: @message_count,
@@ -112,7 +112,7 @@ pub fn History.record(edit self, step: Step, changes: [Change]) {
   }
 }
 
-fn LogFile.add_line(edit self, written: Written) {
+fn WrittenFile.add_line(edit self, written: Written) {
   total = @end_message.checked_add(written.repeats else 1) else fail Violation.wrong_count
   end_message = Size.of(total) else fail Violation.wrong_count
   @entries.push(Entry { written, first_message: @end_message, end_message })
@@ -131,9 +131,9 @@ fn History.prune(edit self) {
   @prunings.push(Pruning { step: @now, open_file: @files.size - 1 })
 }
 
-pub fn History.kept_files(self) -> [LogFile] { @files[@prunings.size..] }
+pub fn History.kept_files(self) -> [WrittenFile] { @files[@prunings.size..] }
 
-pub fn LogFile.contents(self) -> Text {
+pub fn WrittenFile.contents(self) -> Text {
   var contents = ""
   for entry in @entries { contents.add(entry.written.line) }
   contents

@@ -5,8 +5,8 @@ import ./audit { Terms }
 import ./changes { Change, StoredFile, Written }
 import ./history { History, Step }
 import ./line_format { Line, LineFormat }
-import ./repeats { Record, Repeats }
-import ./rotation { LogFile, Policy, Rotation }
+import ./repeats { Draft, Repeats }
+import ./rotation { NumberedFile, Policy, Rotation }
 import ./script { Event }
 
 pub const folder_name = "new"
@@ -29,22 +29,22 @@ pub fn terms(policy: Policy) -> Terms {
 }
 
 // The name holds all that a restart needs to know, apart from the size and any ERROR.
-fn file_name(file: LogFile) -> Text { "app-{file.number.zero_pad(6)}-{file.day}.log" }
+fn file_name(file: NumberedFile) -> Text { "app-{file.number.zero_pad(6)}-{file.day}.log" }
 
 // Returns none for a name that the logger wouldn't have made.
-fn parse_file_name(name: Str, size: Size) -> LogFile? {
+fn parse_file_name(name: Str, size: Size) -> NumberedFile? {
   stem = try (try name.strip_prefix("app-")).strip_suffix(".log")
   (number, day) = stem.cut('-')
-  file = LogFile { number: try number.to_int(), day: try time.Date.parse(try day), size }
+  file = NumberedFile { number: try number.to_int(), day: try time.Date.parse(try day), size }
   if file_name(file) == name { file } else { none }
 }
 
 // A summary has its own label, so no message can pass for one. It quotes the message, so that it
 // still means something when the file before it has been pruned.
-fn format(record: Record) -> Line {
-  message = record.message
-  count = record.repeats else return LineFormat.format(record.at, message.level.label, message.text)
-  LineFormat.format(record.at, "REPEAT", "{count} more: {message.level.label} {message.text}")
+fn format(draft: Draft) -> Line {
+  message = draft.message
+  count = draft.repeats else return LineFormat.format(draft.at, message.level.label, message.text)
+  LineFormat.format(draft.at, "REPEAT", "{count} more: {message.level.label} {message.text}")
 }
 
 // Whether a line that `format` made is an ERROR, or a summary of some.
@@ -66,11 +66,11 @@ fn Logger.open(folder: io.Folder, policy: Policy) -> Logger {
   logger
 }
 
-fn Logger.write(edit self, folder: io.Folder, records: [Record]) -> List<Change> {
+fn Logger.write(edit self, folder: io.Folder, drafts: [Draft]) -> List<Change> {
   var changes = List<Change>()
-  for record in records {
-    line = format(record)
-    started = @rotation.place_line(@policy, time.date(record.at), line.size)
+  for draft in drafts {
+    line = format(draft)
+    started = @rotation.place_line(@policy, time.date(draft.at), line.size)
     if started is some(cause) {
       open = @rotation.open else panic("place_line leaves a file open")
       @close_file()
@@ -80,7 +80,7 @@ fn Logger.write(edit self, folder: io.Folder, records: [Record]) -> List<Change>
 
     some(file) = @file else panic("the rotation's open file is open")
     file.add(line)
-    changes.push(:wrote(Written { line, repeats: record.repeats }))
+    changes.push(:wrote(Written { line, repeats: draft.repeats }))
 
     // The closed files' total and their ages only change when a file is started.
     if started is none { continue }
@@ -136,8 +136,8 @@ pub fn replay(folder: io.Folder, policy: Policy, events: [Event]) -> History {
     step = Step.line(event.line_number)
     match event.action {
       :log(message) => {
-        records = logger.repeats.accept(event.at, message)
-        history.record(step, logger.write(folder, records))
+        drafts = logger.repeats.accept(event.at, message)
+        history.record(step, logger.write(folder, drafts))
       }
       :restart => {
         history.record(step, logger.close(folder))

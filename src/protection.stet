@@ -1,6 +1,6 @@
 // Decides whether the new policy loses any protected message sooner than the old logger does.
 import ./audit { Accepted, Audited }
-import ./history { History, LogFile, Step }
+import ./history { History, WrittenFile, Step }
 import ./losses
 import ./script { Level }
 import ./suggestion { Suggestion }
@@ -62,7 +62,7 @@ fn early_losses(old_steps: [Step], new_steps: [Step]) -> List<EarlyLoss> {
 // Returns the position of the first of the new policy's files whose start may prune this one. The
 // old logger loses messages in order, so the last protected one decides.
 fn needed_until(
-  file: LogFile,
+  file: WrittenFile,
   history: History,
   old_steps: [Step],
   accepted: [Accepted],

@@ -5,24 +5,24 @@ import ./changes { RepeatCount }
 import ./script { Message }
 
 // Something to write: the message itself, or a summary of its repeats with the time of the last.
-pub data Record { at: Moment, message: Message, repeats: RepeatCount? = none }
+pub data Draft { at: Moment, message: Message, repeats: RepeatCount? = none }
 
 pub data Run { message: Message, last_at: Moment, repeats: Size }
 
 pub type Repeats { pub readonly run: Run? = none }
 
-spec fn messages_in(records: [Record]) -> Int { records.sum(record => record.repeats else 1) }
+spec fn messages_in(drafts: [Draft]) -> Int { drafts.sum(draft => draft.repeats else 1) }
 
 spec fn Repeats.pending(self) -> Int {
   if @run is some(run) { run.repeats } else { 0 }
 }
 
-// Whether the record gives the run's message, its count and the time of its last repeat.
-spec fn summarizes(record: Record, run: Run?) -> Bool {
+// Whether the draft gives the run's message, its count and the time of its last repeat.
+spec fn summarizes(draft: Draft, run: Run?) -> Bool {
   run is some(ended)
-    and record.message == ended.message
-    and record.repeats == ended.repeats
-    and record.at == ended.last_at
+    and draft.message == ended.message
+    and draft.repeats == ended.repeats
+    and draft.at == ended.last_at
 }
 
 pub fn Repeats.new() -> Repeats {
@@ -32,17 +32,17 @@ pub fn Repeats.new() -> Repeats {
 }
 
 // Ends the run, and returns its summary if it needs one.
-pub fn Repeats.finish(edit self) -> List<Record> {
+pub fn Repeats.finish(edit self) -> List<Draft> {
   claim messages_in(result) == old @pending() and @run is none
-  claim every record in result { summarizes(record, old @run) }
+  claim every draft in result { summarizes(draft, old @run) }
 
   run = @run.take() else return []
   if run.repeats == 0 { return [] }
-  [Record { at: run.last_at, message: run.message, repeats: run.repeats }]
+  [Draft { at: run.last_at, message: run.message, repeats: run.repeats }]
 }
 
 // Returns what has to be written now.
-pub fn Repeats.accept(edit self, at: Moment, message: Message) -> List<Record> {
+pub fn Repeats.accept(edit self, at: Moment, message: Message) -> List<Draft> {
   // Each message is written or counted, exactly once.
   claim messages_in(result) + @pending() == old @pending() + 1
 
@@ -51,7 +51,7 @@ pub fn Repeats.accept(edit self, at: Moment, message: Message) -> List<Record> {
     == (old @run is some(run)
       and run.message == message
       and time.date(run.last_at) == time.date(at))
-  claim result.is_empty() or result.last() == Record { at, message }
+  claim result.is_empty() or result.last() == Draft { at, message }
   claim @run is some(run) and run.message == message and run.last_at == at
 
   // A count is never passed on to another message. It's written first, as its own run's summary.
@@ -64,8 +64,8 @@ pub fn Repeats.accept(edit self, at: Moment, message: Message) -> List<Record> {
     return []
   }
 
-  var records = @finish()
-  records.push(Record { at, message })
+  var drafts = @finish()
+  drafts.push(Draft { at, message })
   @run = Run { message, last_at: at, repeats: 0 }
-  records
+  drafts
 }

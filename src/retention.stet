@@ -1,4 +1,4 @@
-// Judges a logger's pruning by its limits, for the audit. It shares no code with either logger.
+// Assesses a logger's pruning by its limits, for the audit. It shares no code with either logger.
 import time
 import ./history { Pruning }
 
@@ -9,7 +9,7 @@ pub type Limits =
 // All that the limits ask of a file.
 pub data Extent { day: time.DayNumber, size: Size, holds_error: Bool }
 
-pub type Verdict = within_limits | pruned_too_much | kept_too_much
+pub type Finding = within_limits | pruned_too_much | kept_too_much
 
 // Which of the new policy's limits a pruned file was over.
 pub type Reason = too_old | no_room
@@ -87,7 +87,7 @@ pub fn reason(limits: Limits, files: [Extent], pruned: Int, open: Int) -> Reason
 }
 
 // `files` are all that the logger started, oldest first, and `prunings[i]` removed `files[i]`.
-pub fn judge(limits: Limits, files: [Extent], prunings: [Pruning]) -> Verdict {
+pub fn assess(limits: Limits, files: [Extent], prunings: [Pruning]) -> Finding {
   claim (result is :pruned_too_much) == not were_all_due(limits, files, prunings)
   claim (result is :within_limits)
     == (were_all_due(limits, files, prunings)

@@ -12,11 +12,11 @@ pub data Policy {
   keep_error_days: Size = 0,  // the same for a file that holds an ERROR, if it's more
 }
 
-pub data LogFile { number: Int, day: time.Date, size: Size }
+pub data NumberedFile { number: Int, day: time.Date, size: Size }
 
 pub type Rotation {
-  pub readonly closed: Deque<LogFile> = Deque(),
-  pub readonly open: LogFile? = none,
+  pub readonly closed: Deque<NumberedFile> = Deque(),
+  pub readonly open: NumberedFile? = none,
   closed_bytes: Int = 0,
 }
   // The closed files are in order, oldest first, and the open file is newer than all of them.
@@ -27,13 +27,13 @@ pub type Rotation {
   claim @closed_bytes == @closed.items().sum(file => file.size)
 
 // Every file, oldest first.
-pub spec fn Rotation.files(self) -> [LogFile] {
+pub spec fn Rotation.files(self) -> [NumberedFile] {
   if @open is some(open) { @closed.items() + [open] } else { @closed.items() }
 }
 
 // Carries on with the files that are in the folder, given oldest first. Returns none if they're out
 // of order, or two have the same number.
-pub fn Rotation.resume(found: [LogFile]) -> Rotation? {
+pub fn Rotation.resume(found: [NumberedFile]) -> Rotation? {
   claim if result is some(rotation) { rotation.files() == found }
   claim (result is not none) == every i in 1..found.size { found[i - 1].number < found[i].number }
 
@@ -46,7 +46,7 @@ pub fn Rotation.resume(found: [LogFile]) -> Rotation? {
   rotation
 }
 
-fn Rotation.start(edit self, file: LogFile) {
+fn Rotation.start(edit self, file: NumberedFile) {
   proved require if @open is some(open) { open.number < file.number }
   claim @closed.items() == old @files() and @open == file
 
@@ -59,7 +59,7 @@ fn Rotation.start(edit self, file: LogFile) {
 }
 
 // Says why a line needs a new file, or returns none if it goes in the open one.
-fn cause_to_rotate(open: LogFile?, policy: Policy, day: time.Date, line_size: Size) -> Cause? {
+fn cause_to_rotate(open: NumberedFile?, policy: Policy, day: time.Date, line_size: Size) -> Cause? {
   file = open else return :first_line
   if file.day != day { return :day }
   if file.size + line_size > policy.max_bytes { return :size }
@@ -74,7 +74,7 @@ pub fn Rotation.place_line(edit self, policy: Policy, day: time.Date, line_size:
   claim if result is none {
     @closed.items() == old @closed.items()
       and old @open is some(was)
-      and @open == LogFile { ..was, size: was.size + line_size }
+      and @open == NumberedFile { ..was, size: was.size + line_size }
   } else {
     @closed.items() == old @files() and @open is some(open) and open.size == line_size
   }
@@ -96,7 +96,7 @@ pub fn Rotation.place_line(edit self, policy: Policy, day: time.Date, line_size:
 
   cause = cause_to_rotate(@open, policy, day, line_size)
   if cause is not none {
-    @start(LogFile { number: (@open?.number else 0) + 1, day, size: line_size })
+    @start(NumberedFile { number: (@open?.number else 0) + 1, day, size: line_size })
   } else if edit @open is some(open) {
     open.size += line_size
   }
@@ -125,7 +125,7 @@ fn Rotation.must_prune(self, policy: Policy, holds_error: Bool) -> Bool {
 }
 
 // Returns the oldest closed file, if it's to be kept or pruned by whether it holds an ERROR.
-pub fn Rotation.file_in_doubt(self, policy: Policy) -> LogFile? {
+pub fn Rotation.file_in_doubt(self, policy: Policy) -> NumberedFile? {
   claim (result is none) == (@is_over(policy, true) == @is_over(policy, false))
   claim result is none or result == @closed.items().first()
 
@@ -135,7 +135,7 @@ pub fn Rotation.file_in_doubt(self, policy: Policy) -> LogFile? {
 
 // Forgets and returns the next file to remove, or returns none if the rest should be kept.
 // `holds_error` is about the oldest closed file, and only matters if that's in doubt.
-pub fn Rotation.prune_one(edit self, policy: Policy, holds_error: Bool) -> LogFile? {
+pub fn Rotation.prune_one(edit self, policy: Policy, holds_error: Bool) -> NumberedFile? {
   // It takes the oldest closed file, and leaves all the others.
   claim @open == old @open
   claim if result is some(pruned) {

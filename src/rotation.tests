@@ -6,7 +6,7 @@ fn january(day: Int) -> time.Date {
 
 // Each pair is a file's day and size. They're numbered from 1.
 fn with_files(files: [(Int, Size)]) -> Rotation {
-  found = List.filled_by(files.size, i => LogFile {
+  found = List.filled_by(files.size, i => NumberedFile {
     number: i + 1,
     day: january(files[i].0),
     size: files[i].1,
@@ -69,10 +69,10 @@ test "after the clock is set back, the file that was started first still goes fi
 }
 
 test "after a restart, numbers carry on from the newest file" {
-  newest = LogFile { number: 8, day: january(6), size: 90 }
+  newest = NumberedFile { number: 8, day: january(6), size: 90 }
   var rotation = Rotation.resume([newest]) else panic("one file is in order")
   expect rotation.place_line(limits, january(6), 20) == :size
-  expect rotation.open == LogFile { number: 9, day: january(6), size: 20 }
+  expect rotation.open == NumberedFile { number: 9, day: january(6), size: 20 }
   expect Rotation.resume([newest, newest]) is none
 }
 
