@@ -21,8 +21,7 @@ pub data Terms { summaries: Summaries, limits: Limits }
 // `extents` those of all its files.
 pub type Audited {
   pub readonly history: History,
-  pub readonly summaries: Summaries,
-  pub readonly limits: Limits,
+  pub readonly terms: Terms,
   pub readonly names: List<Text>,
   pub readonly extents: List<Extent>,
 }
@@ -133,11 +132,7 @@ pub fn check(
   stored: [StoredFile],
 ) -> Audited {
   claim if succeeds { accounts_for(result.history, accepted) }
-  claim if succeeds {
-    result.history == old history
-      and result.summaries == terms.summaries
-      and result.limits == terms.limits
-  }
+  claim if succeeds { result.history == old history and result.terms == terms }
 
   // Nothing passes unless its pruning was found to be within its limits, and its folder compared.
   claim if succeeds {
@@ -168,11 +163,5 @@ pub fn check(
   extents = history.files.map(file => extent_of(file, accepted))
   check_pruning(history, extents, terms.limits)
   check_folder(history, stored)
-  Audited {
-    history,
-    summaries: terms.summaries,
-    limits: terms.limits,
-    names: stored.map(file => copy file.name),
-    extents,
-  }
+  Audited { history, terms, names: stored.map(file => copy file.name), extents }
 }

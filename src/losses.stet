@@ -186,8 +186,8 @@ pub data Shares { both: Span, only_old: Span, only_new: Span }
 pub fn share(old_side: Audited, new_side: Audited) -> Shares {
   require old_side.history.message_count == new_side.history.message_count
   claim every message in 0..old_side.history.message_count {
-    by_old = is_lost(old_side.history, old_side.summaries, message)
-    by_new = is_lost(new_side.history, new_side.summaries, message)
+    by_old = is_lost(old_side.history, old_side.terms.summaries, message)
+    by_new = is_lost(new_side.history, new_side.terms.summaries, message)
     result.both.has(message) == (by_old and by_new)
       and result.only_old.has(message) == (by_old and not by_new)
       and result.only_new.has(message) == (by_new and not by_old)
@@ -197,8 +197,8 @@ pub fn share(old_side: Audited, new_side: Audited) -> Shares {
     span.end <= old_side.history.message_count
   }
 
-  old_total = of(old_side.history, old_side.summaries).total
-  new_total = of(new_side.history, new_side.summaries).total
+  old_total = of(old_side.history, old_side.terms.summaries).total
+  new_total = of(new_side.history, new_side.terms.summaries).total
   both = min(old_total, new_total)
   Shares {
     both: Span { first: 0, end: both },

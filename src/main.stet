@@ -128,8 +128,9 @@ fn run(options: Options) -> Bool {
   // With --protect, it passes just when the verdict does, which is given this run's options.
   claim if succeeds {
     if options.protect is some(level) {
-      any protection.judge(_, _, _, lowest, keep_error_days) returned verdict {
+      any protection.judge(_, judged, _, lowest) returned verdict {
         lowest == level
+          and judged.terms.limits is :room(_, _, keep_error_days)
           and keep_error_days == options.new_keep_error_days
           and result == verdict.passes()
       }
@@ -164,9 +165,7 @@ fn run(options: Options) -> Bool {
   }
 
   verdict = options.protect.map(
-    lowest => protection.judge(
-      old_side.audited, new_side.audited, accepted, lowest, policy.keep_error_days,
-    )
+    lowest => protection.judge(old_side.audited, new_side.audited, accepted, lowest)
   )
   io.with_stdout(add => add(report.text(old_side, new_side, events, accepted, verdict))) catch e {
     fail Failure.failed("the report is incomplete: {e}")

@@ -82,16 +82,15 @@ fn needed_until(
   history.files.partition_point(later => later.started.is_before(by_old))
 }
 
-// `lowest` is the lowest level that's protected. The suggested limits are for a rerun with these
-// `keep_error_days`.
-pub fn judge(
-  old_side: Audited,
-  new_side: Audited,
-  accepted: [Accepted],
-  lowest: Level,
-  keep_error_days: Size,
-) -> Verdict {
+spec fn has_lost(side: Audited, step: Step, message: Int) -> Bool {
+  losses.is_lost_by(side.history, side.terms.summaries, step, message)
+}
+
+// `lowest` is the lowest level that's protected. The suggested limits are for a rerun with the same
+// days for an ERROR.
+pub fn judge(old_side: Audited, new_side: Audited, accepted: [Accepted], lowest: Level) -> Verdict {
   require old_side.history.message_count == new_side.history.message_count == accepted.size
+  proved require new_side.terms.limits is :room(_, _, _)
 
   // With no messages, any limits would pass.
   proved require not accepted.is_empty()
@@ -100,8 +99,8 @@ pub fn judge(
   claim result.passes() == every message in 0..accepted.size {
     every step: Step {
       not is_protected(accepted[message].message.level, lowest)
-        or losses.is_lost_by(old_side.history, old_side.summaries, step, message)
-        or not losses.is_lost_by(new_side.history, new_side.summaries, step, message)
+        or has_lost(old_side, step, message)
+        or not has_lost(new_side, step, message)
     }
   }
 
@@ -110,8 +109,7 @@ pub fn judge(
   claim every message in 0..accepted.size {
     (any loss in result.lost_early { loss.message == message })
       == (is_protected(accepted[message].message.level, lowest) and any step: Step {
-        losses.is_lost_by(new_side.history, new_side.summaries, step, message)
-          and not losses.is_lost_by(old_side.history, old_side.summaries, step, message)
+        has_lost(new_side, step, message) and not has_lost(old_side, step, message)
       })
   }
 
@@ -122,15 +120,13 @@ pub fn judge(
   // Each one's two steps are the first by which the loggers have lost it.
   claim every loss in result.lost_early {
     every step: Step {
-      losses.is_lost_by(new_side.history, new_side.summaries, step, loss.message)
-          == not step.is_before(loss.by_new)
-        and losses.is_lost_by(old_side.history, old_side.summaries, step, loss.message)
-          == not step.is_before(loss.by_old)
+      has_lost(new_side, step, loss.message) == not step.is_before(loss.by_new)
+        and has_lost(old_side, step, loss.message) == not step.is_before(loss.by_old)
     }
   }
 
-  old_steps = losses.steps(old_side.history, old_side.summaries)
-  new_steps = losses.steps(new_side.history, new_side.summaries)
+  old_steps = losses.steps(old_side.history, old_side.terms.summaries)
+  new_steps = losses.steps(new_side.history, new_side.terms.summaries)
   early = early_losses(old_steps, new_steps)
   tallies = Level.all.map(level => Tally {
     level,
@@ -144,6 +140,7 @@ pub fn judge(
   needs = new_side.history.files.map(
     file => needed_until(file, new_side.history, old_steps, accepted, lowest)
   )
+  :room(_, _, keep_error_days) = new_side.terms.limits else panic("the new policy goes by room")
   smallest = suggestion.smallest(new_side.extents, needs, keep_error_days)
   Verdict { lowest, lost_early, tallies, smallest }
 }

@@ -16,7 +16,7 @@ import ./setbacks
 pub type Side { folder: Text, pub readonly audited: Audited, losses: Losses }
 
 pub fn Side.new(folder: Str, take audited: Audited) -> Side {
-  lost = losses.of(audited.history, audited.summaries)
+  lost = losses.of(audited.history, audited.terms.summaries)
   Side { folder, audited, losses: lost }
 }
 
@@ -112,7 +112,7 @@ fn pruning_words(audited: Audited, file: Int) -> Text {
   }
 
   cause = cause_words(audited.history.files[pruning.open_file].cause)
-  match retention.reason(audited.limits, audited.extents, file, pruning.open_file) {
+  match retention.reason(audited.terms.limits, audited.extents, file, pruning.open_file) {
     some(reason) => "pruned at {when} ({cause}, {reason_words(reason)})"
     none => "pruned at {when} ({cause})"
   }
