@@ -14,11 +14,11 @@ const header_size = "2027-01-06 09:00:00 ERROR ".size
 // A message from the script, and the line that it has when it's written in full.
 pub data Accepted { line_number: Int, message: Message, line: Line }
 
-// What a logger is held to.
-pub data Terms { summaries: Summaries, limits: Limits }
+// Where a logger writes, and what it's held to.
+pub data Terms { folder: Text, summaries: Summaries, limits: Limits }
 
-// A history that has passed the audit. `names` are those of its kept files, oldest first, and
-// `extents` those of all its files.
+// One logger's side of the rehearsal, once it has passed the audit. `names` are those of its kept
+// files, oldest first, and `extents` those of all its files.
 pub type Audited {
   pub readonly history: History,
   pub readonly terms: Terms,

@@ -21,7 +21,7 @@ fn audit(changes: [Change], contents: [Str], limits: Limits = :count(1)) -> Audi
   stored = contents.map(text => StoredFile { name: "log", contents: copy text.bytes })
   check(
     history,
-    Terms { summaries: :count_only, limits },
+    Terms { folder: "logs", summaries: :count_only, limits },
     accepted_messages(script.parse(source)),
     stored,
   )
@@ -66,10 +66,8 @@ fn audit_summary(summaries: Summaries, line: Str) -> Violation? {
   var history = History.new()
   history.record(:end, [:started(:first_line), wrote(accepted[0].line), wrote("{line}\n", 2)])
   stored = StoredFile { name: "log", contents: concat([accepted[0].line, "{line}\n"]) }
-  _ = check(history, Terms { summaries, limits: :count(0) }, accepted, [stored]) catch violation {
-    return violation
-  }
-
+  terms = Terms { folder: "logs", summaries, limits: :count(0) }
+  _ = check(history, terms, accepted, [stored]) catch violation { return violation }
   none
 }
 

@@ -75,14 +75,15 @@ fn without(history: History, summaries: Summaries, gone: Size) -> Losses {
   Losses { pruned, total: history.message_count }
 }
 
-pub fn of(history: History, summaries: Summaries) -> Losses {
-  claim result.pruned <= result.total <= history.message_count
-  claim every message in 0..history.message_count {
-    (message < result.pruned) == not is_counted(history, history.prunings.size, message)
-      and (message < result.total) == is_lost(history, summaries, message)
+// Returns what's lost once the script has ended. It's quick, so nobody need keep a copy.
+pub fn of(side: Audited) -> Losses {
+  claim result.pruned <= result.total <= side.history.message_count
+  claim every message in 0..side.history.message_count {
+    (message < result.pruned) == not is_counted(side.history, side.history.prunings.size, message)
+      and (message < result.total) == is_lost(side.history, side.terms.summaries, message)
   }
 
-  without(history, summaries, history.prunings.size)
+  without(side.history, side.terms.summaries, side.history.prunings.size)
 }
 
 pub spec fn is_in_order(lost_at: [Step]) -> Bool {
@@ -197,8 +198,8 @@ pub fn share(old_side: Audited, new_side: Audited) -> Shares {
     span.end <= old_side.history.message_count
   }
 
-  old_total = of(old_side.history, old_side.terms.summaries).total
-  new_total = of(new_side.history, new_side.terms.summaries).total
+  old_total = of(old_side).total
+  new_total = of(new_side).total
   both = min(old_total, new_total)
   Shares {
     both: Span { first: 0, end: both },

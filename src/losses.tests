@@ -1,6 +1,9 @@
 import ./samples { history_of }
 
-fn losses_of(sketch: Str, summaries: Summaries) -> Losses { of(history_of(sketch), summaries) }
+fn losses_of(sketch: Str, summaries: Summaries) -> Losses {
+  history = history_of(sketch)
+  without(history, summaries, history.prunings.size)
+}
 
 test losses_of {
   "", :count_only              => Losses { pruned: 0, total: 0 }

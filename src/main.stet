@@ -7,12 +7,12 @@ import glue
 import grants
 import io
 import system
-import ./audit
+import ./audit { Accepted, Audited }
 import ./history { Violation }
 import ./new_logger
 import ./old_logger { Settings }
 import ./protection
-import ./report { Side }
+import ./report
 import ./rotation { Policy }
 import ./script { Event, Level }
 
@@ -104,19 +104,16 @@ fn rehearse_old(
   out: grants.Writable,
   settings: Settings,
   events: [Event],
-  accepted: [audit.Accepted],
-) -> Side {
+  accepted: [Accepted],
+) -> Audited {
   history = old_logger.replay(out, settings, events)
-  audited = audit.check(history, old_logger.terms(settings), accepted, old_logger.stored_files(out))
-  Side.new(old_logger.folder_name, audited)
+  audit.check(history, old_logger.terms(settings), accepted, old_logger.stored_files(out))
 }
 
-fn rehearse_new(out: Path, policy: Policy, events: [Event], accepted: [audit.Accepted]) -> Side {
+fn rehearse_new(out: Path, policy: Policy, events: [Event], accepted: [Accepted]) -> Audited {
   folder = io.Folder.open_to_edit(subfolder(out, new_logger.folder_name))
   history = new_logger.replay(folder, policy, events)
-  audited =
-    audit.check(history, new_logger.terms(policy), accepted, new_logger.stored_files(folder))
-  Side.new(new_logger.folder_name, audited)
+  audit.check(history, new_logger.terms(policy), accepted, new_logger.stored_files(folder))
 }
 
 // Returns false if a protected message was lost early.
@@ -164,9 +161,7 @@ fn run(options: Options) -> Bool {
     })
   }
 
-  verdict = options.protect.map(
-    lowest => protection.judge(old_side.audited, new_side.audited, accepted, lowest)
-  )
+  verdict = options.protect.map(lowest => protection.judge(old_side, new_side, accepted, lowest))
   io.with_stdout(add => add(report.text(old_side, new_side, events, accepted, verdict))) catch e {
     fail Failure.failed("the report is incomplete: {e}")
   }

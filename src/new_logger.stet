@@ -23,6 +23,7 @@ type Logger {
 
 pub fn terms(policy: Policy) -> Terms {
   Terms {
+    folder: folder_name,
     summaries: :count_and_message,
     limits: :room(policy.keep_bytes, policy.keep_days, policy.keep_error_days),
   }

@@ -30,7 +30,7 @@ pub port OldLogger {
 pub const folder_name = "old"
 
 pub fn terms(settings: Settings) -> Terms {
-  Terms { summaries: :count_only, limits: :count(settings.backups) }
+  Terms { folder: folder_name, summaries: :count_only, limits: :count(settings.backups) }
 }
 
 // Returns the logger's files, oldest first. An older file has a higher number, so its name is

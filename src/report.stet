@@ -6,19 +6,11 @@ import ./audit { Accepted, Audited }
 import ./changes { Cause }
 import ./compare { Place }
 import ./history { Step }
-import ./losses { Losses, Span }
+import ./losses { Span }
 import ./protection { Tally, Verdict }
 import ./retention { Reason }
 import ./script { Event }
 import ./setbacks
-
-// One logger's part in the rehearsal.
-pub type Side { folder: Text, pub readonly audited: Audited, losses: Losses }
-
-pub fn Side.new(folder: Str, take audited: Audited) -> Side {
-  lost = losses.of(audited.history, audited.terms.summaries)
-  Side { folder, audited, losses: lost }
-}
 
 fn messages(count: Int) -> Text { count.with_noun("message", "messages") }
 
@@ -44,32 +36,33 @@ fn clock_warning(events: [Event]) -> Text {
 }
 
 // Returns none for a file that was pruned.
-fn Side.path_of(self, file: Int) -> Text? {
-  name = try @audited.names.get(file - @audited.history.prunings.size)
-  "{@folder}/{name}"
+fn path_of(side: Audited, file: Int) -> Text? {
+  name = try side.names.get(file - side.history.prunings.size)
+  "{side.terms.folder}/{name}"
 }
 
-fn Side.describe(self, place: Place, accepted: [Accepted]) -> Text {
-  file = @audited.history.files.get(place.file) else return "  {@folder} has no such file.\n"
-  path = @path_of(place.file) else "{@folder} (since pruned)"
+fn describe(side: Audited, place: Place, accepted: [Accepted]) -> Text {
+  file = side.history.files.get(place.file) else return "  {side.terms.folder} has no such file.\n"
+  path = path_of(side, place.file) else "{side.terms.folder} (since pruned)"
   entry = file.entries.get(place.line) else return "  {path} ends before that line.\n"
   source = script_lines(accepted, entry.first_message, entry.end_message)
   "  {path} has this, from script {source}:\n    {shown(entry.written.line)}\n"
 }
 
-fn lines_differ(old_side: Side, new_side: Side, place: Place, accepted: [Accepted]) -> Text {
+fn lines_differ(old_side: Audited, new_side: Audited, place: Place, accepted: [Accepted]) -> Text {
   "first differ in file {place.file + 1}, at line {place.line + 1}.\n"
-    + old_side.describe(place, accepted)
-    + new_side.describe(place, accepted)
+    + describe(old_side, place, accepted)
+    + describe(new_side, place, accepted)
 }
 
-fn one_survives(old_side: Side, new_side: Side, file: Size) -> Text {
-  path = old_side.path_of(file) else new_side.path_of(file) else panic("one of them kept the file")
+fn one_survives(old_side: Audited, new_side: Audited, file: Size) -> Text {
+  path =
+    path_of(old_side, file) else path_of(new_side, file) else panic("one of them kept the file")
   "first differ in file {file + 1}, which survives only as {path}.\n"
 }
 
-fn difference(old_side: Side, new_side: Side, accepted: [Accepted]) -> Text {
-  match compare.first_difference(old_side.audited.history, new_side.audited.history) {
+fn difference(old_side: Audited, new_side: Audited, accepted: [Accepted]) -> Text {
+  match compare.first_difference(old_side.history, new_side.history) {
     none => "The files don't differ, apart from their names.\n"
     some(:lines(place)) => "The files {lines_differ(old_side, new_side, place, accepted)}"
     some(:pruning(file, none)) =>
@@ -79,17 +72,19 @@ fn difference(old_side: Side, new_side: Side, accepted: [Accepted]) -> Text {
   }
 }
 
-fn Side.totals(self) -> Text {
+fn totals(side: Audited) -> Text {
   var in_full = 0, repeats = 0
-  for file in @audited.history.files {
+  for file in side.history.files {
     in_full += file.entries.count(entry => entry.written.repeats is none)
     repeats += file.entries.sum(entry => entry.written.repeats else 0)
   }
 
   total = in_full + repeats
-  kept = total - @losses.total
-  "{@folder}: {in_full.with_commas()} written in full + {repeats.with_commas()} counted as repeats"
-    + " = {messages(total)}; {kept.with_commas()} kept, {@losses.total.with_commas()} lost\n"
+  lost = losses.of(side).total
+  kept = total - lost
+  "{side.terms.folder}: {in_full.with_commas()} written in full"
+    + " + {repeats.with_commas()} counted as repeats = {messages(total)};"
+    + " {kept.with_commas()} kept, {lost.with_commas()} lost\n"
 }
 
 table cause_words(cause: Cause) -> Str {
@@ -104,15 +99,15 @@ table reason_words(reason: Reason) -> Str {
   :no_room => "no room"
 }
 
-fn pruning_words(audited: Audited, file: Int) -> Text {
-  pruning = audited.history.prunings[file]
+fn pruning_words(side: Audited, file: Int) -> Text {
+  pruning = side.history.prunings[file]
   when = match pruning.step {
     :line(number) => "script line {number}"
     :end => "the script's end"
   }
 
-  cause = cause_words(audited.history.files[pruning.open_file].cause)
-  match retention.reason(audited.terms.limits, audited.extents, file, pruning.open_file) {
+  cause = cause_words(side.history.files[pruning.open_file].cause)
+  match retention.reason(side.terms.limits, side.extents, file, pruning.open_file) {
     some(reason) => "pruned at {when} ({cause}, {reason_words(reason)})"
     none => "pruned at {when} ({cause})"
   }
@@ -122,8 +117,8 @@ fn indented_table(rows: [List<Text>], alignments: [unicode.Align]) -> Text {
   unicode.format_table(rows, alignments).lines().map(row => "  {row}\n").join("")
 }
 
-fn Side.file_table(self, accepted: [Accepted]) -> Text {
-  history = @audited.history
+fn file_table(side: Audited, accepted: [Accepted]) -> Text {
+  history = side.history
   if history.files.is_empty() { return "" }
 
   var rows: List<List<Text>> = [["file", "started by", "lines", "bytes", "script", "now"]]
@@ -134,7 +129,7 @@ fn Side.file_table(self, accepted: [Accepted]) -> Text {
       "{file.entries.size}",
       "{file.entries.sum(entry => entry.written.line.size)}",
       script_lines(accepted, file.first_message, file.end_message),
-      @path_of(index) else pruning_words(@audited, index),
+      path_of(side, index) else pruning_words(side, index),
     ])
   }
 
@@ -152,23 +147,24 @@ fn listed(message: Accepted, note: Str) -> Text {
 }
 
 // Lists the messages that this side lost and the other kept.
-fn Side.lost_alone(self, title: Str, span: Span, accepted: [Accepted]) -> Text {
+fn lost_alone(side: Audited, title: Str, span: Span, accepted: [Accepted]) -> Text {
   if span.size() == 0 { return "Lost only by {title}: none\n" }
 
+  pruned = losses.of(side).pruned
   var listing = "Lost only by {title}: {messages(span.size())}\n"
   for index in span.first..span.end {
-    note = if index >= @losses.pruned { "  (its count is kept, but not its text)" } else { "" }
+    note = if index >= pruned { "  (its count is kept, but not its text)" } else { "" }
     listing.add(listed(accepted[index], note))
   }
 
   listing
 }
 
-fn final_losses(old_side: Side, new_side: Side, accepted: [Accepted]) -> Text {
-  shares = losses.share(old_side.audited, new_side.audited)
+fn final_losses(old_side: Audited, new_side: Audited, accepted: [Accepted]) -> Text {
+  shares = losses.share(old_side, new_side)
   lost_by_both(shares.both, accepted)
-    + old_side.lost_alone("the old logger", shares.only_old, accepted)
-    + new_side.lost_alone("the new policy", shares.only_new, accepted)
+    + lost_alone(old_side, "the old logger", shares.only_old, accepted)
+    + lost_alone(new_side, "the new policy", shares.only_new, accepted)
 }
 
 fn step_words(step: Step?) -> Text {
@@ -215,8 +211,8 @@ fn conclusion(verdict: Verdict) -> Text {
 
 // `verdict` is none if no level is protected.
 pub fn text(
-  old_side: Side,
-  new_side: Side,
+  old_side: Audited,
+  new_side: Audited,
   events: [Event],
   accepted: [Accepted],
   verdict: Verdict?,
@@ -226,8 +222,8 @@ pub fn text(
   var sections: List<Text> = [
     "Rehearsed {messages(accepted.size)} and {restarts}.\n{warning}",
     difference(old_side, new_side, accepted),
-    old_side.totals() + old_side.file_table(accepted),
-    new_side.totals() + new_side.file_table(accepted),
+    totals(old_side) + file_table(old_side, accepted),
+    totals(new_side) + file_table(new_side, accepted),
   ]
 
   match verdict {
