@@ -11,6 +11,7 @@ import ./audit { Accepted, Audited }
 import ./history { Violation }
 import ./new_logger
 import ./old_logger { Settings }
+import ./overview
 import ./protection
 import ./report
 import ./rotation { Policy }
@@ -162,7 +163,9 @@ fn run(options: Options) -> Bool {
   }
 
   verdict = options.protect.map(lowest => protection.judge(old_side, new_side, accepted, lowest))
-  io.with_stdout(add => add(report.text(old_side, new_side, events, accepted, verdict))) catch e {
+  io.with_stdout(
+    add => add(report.text(overview.of(events), old_side, new_side, accepted, verdict))
+  ) catch e {
     fail Failure.failed("the report is incomplete: {e}")
   }
 

@@ -7,10 +7,10 @@ import ./changes { Cause }
 import ./compare { Place }
 import ./history { Step }
 import ./losses { Span }
+import ./overview { Overview }
 import ./protection { Tally, Verdict }
 import ./retention { Reason }
-import ./script { Event }
-import ./setbacks
+import ./setbacks { Setbacks }
 
 fn messages(count: Int) -> Text { count.with_noun("message", "messages") }
 
@@ -27,8 +27,8 @@ fn script_lines(accepted: [Accepted], first: Int, end: Int) -> Text {
 fn script_time(at: Moment) -> Text { "{time.date(at)} {time.time_of_day(at)}" }
 
 // Returns a line, or nothing if the clock never goes back.
-fn clock_warning(events: [Event]) -> Text {
-  found = setbacks.find(events) else return ""
+fn clock_warning(setbacks: Setbacks?) -> Text {
+  found = setbacks else return ""
   longest = found.longest
   "Warning: the clock goes back {found.count.with_noun("time", "times")},"
     + " furthest at script line {longest.line_number},"
@@ -146,18 +146,23 @@ fn listed(message: Accepted, note: Str) -> Text {
   "  line {message.line_number}: {shown(message.line)}{note}\n"
 }
 
+// A title and a count of messages, and then a row for each of them.
+fn listing(title: Str, count: Size, row: fn(Size) -> Text) -> Text {
+  if count == 0 { return "{title}: none\n" }
+
+  var lines = "{title}: {messages(count)}\n"
+  for index in 0..count { lines.add(row(index)) }
+  lines
+}
+
 // Lists the messages that this side lost and the other kept.
-fn lost_alone(side: Audited, title: Str, span: Span, accepted: [Accepted]) -> Text {
-  if span.size() == 0 { return "Lost only by {title}: none\n" }
-
+fn lost_alone(side: Audited, name: Str, span: Span, accepted: [Accepted]) -> Text {
   pruned = losses.of(side).pruned
-  var listing = "Lost only by {title}: {messages(span.size())}\n"
-  for index in span.first..span.end {
-    note = if index >= pruned { "  (its count is kept, but not its text)" } else { "" }
-    listing.add(listed(accepted[index], note))
-  }
-
-  listing
+  listing("Lost only by {name}", span.size(), index => {
+    message = span.first + index
+    note = if message >= pruned { "  (its count is kept, but not its text)" } else { "" }
+    listed(accepted[message], note)
+  })
 }
 
 fn final_losses(old_side: Audited, new_side: Audited, accepted: [Accepted]) -> Text {
@@ -176,16 +181,11 @@ fn step_words(step: Step?) -> Text {
 }
 
 fn lost_early(verdict: Verdict, accepted: [Accepted]) -> Text {
-  title = "Lost early at {verdict.lowest.label} or above"
-  if verdict.lost_early.is_empty() { return "{title}: none\n" }
-
-  var listing = "{title}: {messages(verdict.lost_early.size)}\n"
-  for loss in verdict.lost_early {
+  listing("Lost early at {verdict.lowest.label} or above", verdict.lost_early.size, index => {
+    loss = verdict.lost_early[index]
     note = "  (new: {step_words(loss.by_new)}, old: {step_words(loss.by_old)})"
-    listing.add(listed(accepted[loss.message], note))
-  }
-
-  listing
+    listed(accepted[loss.message], note)
+  })
 }
 
 fn level_table(tallies: [Tally]) -> Text {
@@ -211,14 +211,14 @@ fn conclusion(verdict: Verdict) -> Text {
 
 // `verdict` is none if no level is protected.
 pub fn text(
+  overview: Overview,
   old_side: Audited,
   new_side: Audited,
-  events: [Event],
   accepted: [Accepted],
   verdict: Verdict?,
 ) -> Text {
-  restarts = events.count(event => event.action is :restart).with_noun("restart", "restarts")
-  warning = clock_warning(events)
+  restarts = overview.restarts.with_noun("restart", "restarts")
+  warning = clock_warning(overview.setbacks)
   var sections: List<Text> = [
     "Rehearsed {messages(accepted.size)} and {restarts}.\n{warning}",
     difference(old_side, new_side, accepted),
