@@ -20,6 +20,12 @@ import ./script { Event, Level }
 // A rehearsal holds the lock only to make two folders, but another program may never release it.
 const max_lock_wait = 5s
 
+// README.md says when each of these exit codes is given.
+const exit_ok: u8 = 0
+const exit_failed: u8 = 1
+const exit_refused: u8 = 2
+const exit_lost_early: u8 = 3
+
 type FileLimit = Int where it >= 1
 
 // Plays a script of log messages and restarts through the old logger and the new policy, and
@@ -42,6 +48,10 @@ Options is cli.Cli {
 
 // A rehearsal that's refused has written no logs. One that fails may have left some.
 type Failure = refused(Text) | failed(Text)
+
+fn Options.old_settings(self) -> Settings {
+  Settings { max_bytes: @old_max_bytes, backups: @old_backups }
+}
 
 fn Options.old_room(self) -> Size? { Size.of(try @old_max_bytes.checked_mul(@old_backups)) }
 
@@ -76,6 +86,12 @@ fn read_script(path: Path) -> List<Event> {
   }
 }
 
+fn check_has_messages(events: [Event]) {
+  if not events.any(event => event.action is :log(_)) {
+    fail Failure.refused("the script has no messages, so --protect has nothing to judge")
+  }
+}
+
 fn subfolder(out: Path, name: Str) -> Path { "{out}/{name}" }
 
 fn check_missing(path: Path) {
@@ -91,30 +107,48 @@ fn make_twin_folders(out: Path) {
       and io.stat_no_follow(subfolder(out, new_logger.folder_name)) returned none
   }
 
-  io.make_folders(out)
-  _lock = io.lock("{out}/", wait: max_lock_wait)
   old_path = subfolder(out, old_logger.folder_name)
   new_path = subfolder(out, new_logger.folder_name)
-  check_missing(old_path)
-  check_missing(new_path)
-  io.make_folders(old_path)
-  io.make_folders(new_path)
+  {
+    io.make_folders(out)
+    _lock = io.lock("{out}/", wait: max_lock_wait)
+    check_missing(old_path)
+    check_missing(new_path)
+    io.make_folders(old_path)
+    io.make_folders(new_path)
+  } catch e {
+    fail Failure.refused("{e}")
+  }
 }
 
-fn rehearse_old(
-  out: grants.Writable,
-  settings: Settings,
-  events: [Event],
-  accepted: [Accepted],
-) -> Audited {
-  history = old_logger.replay(out, settings, events)
-  audit.check(history, old_logger.terms(settings), accepted, old_logger.stored_files(out))
+fn rehearse_old(out: Path, settings: Settings, events: [Event], accepted: [Accepted]) -> Audited {
+  {
+    writable = grants.writable(out)
+    history = old_logger.replay(writable, settings, events)
+    audit.check(history, old_logger.terms(settings), accepted, old_logger.stored_files(writable))
+  } catch e {
+    fail Failure.failed(match e {
+      glue.LibraryError(error) => "the old logger failed: {error.message}"
+      Violation(violation) => "the old logger {violation.message}"
+    })
+  }
 }
 
 fn rehearse_new(out: Path, policy: Policy, events: [Event], accepted: [Accepted]) -> Audited {
-  folder = io.Folder.open_to_edit(subfolder(out, new_logger.folder_name))
-  history = new_logger.replay(folder, policy, events)
-  audit.check(history, new_logger.terms(policy), accepted, new_logger.stored_files(folder))
+  {
+    folder = io.Folder.open_to_edit(subfolder(out, new_logger.folder_name))
+    history = new_logger.replay(folder, policy, events)
+    audit.check(history, new_logger.terms(policy), accepted, new_logger.stored_files(folder))
+  } catch e {
+    fail Failure.failed(match e {
+      io.Error(error) => "the new logger failed: {error}"
+      Violation(violation) => "the new logger {violation.message}"
+    })
+  }
+}
+
+fn print_report(text: Str) {
+  io.with_stdout(add => add(text)) catch e { fail Failure.failed("the report is incomplete: {e}") }
 }
 
 // Returns false if a protected message was lost early.
@@ -137,51 +171,33 @@ fn run(options: Options) -> Bool {
     }
   }
 
-  settings = Settings { max_bytes: options.old_max_bytes, backups: options.old_backups }
   policy = options.new_policy()
   check_out_name(options.out.setting())
   events = read_script(options.script.path())
-  if options.protect is not none and not events.any(event => event.action is :log(_)) {
-    fail Failure.refused("the script has no messages, so --protect has nothing to judge")
-  }
+  if options.protect is not none { check_has_messages(events) }
 
-  make_twin_folders(options.out.path()) catch e { fail Failure.refused("{e}") }
-
+  out = options.out.path()
+  make_twin_folders(out)
   accepted = audit.accepted_messages(events)
-  old_side = rehearse_old(grants.writable(options.out.path()), settings, events, accepted) catch e {
-    fail Failure.failed(match e {
-      glue.LibraryError(error) => "the old logger failed: {error.message}"
-      Violation(violation) => "the old logger {violation.message}"
-    })
-  }
-
-  new_side = rehearse_new(options.out.path(), policy, events, accepted) catch e {
-    fail Failure.failed(match e {
-      io.Error(error) => "the new logger failed: {error}"
-      Violation(violation) => "the new logger {violation.message}"
-    })
-  }
+  old_side = rehearse_old(out, options.old_settings(), events, accepted)
+  new_side = rehearse_new(out, policy, events, accepted)
 
   verdict = options.protect.map(lowest => protection.judge(old_side, new_side, accepted, lowest))
-  io.with_stdout(
-    add => add(report.text(overview.of(events), old_side, new_side, accepted, verdict))
-  ) catch e {
-    fail Failure.failed("the report is incomplete: {e}")
-  }
-
+  print_report(report.text(overview.of(events), old_side, new_side, accepted, verdict))
   verdict?.passes() else true
 }
 
 fn main() -> u8 {
+  // The number is spelled out, so that a slip in the constant can't change the claim too.
   claim if run returned false { result == 3 }
 
   options = cli.read<Options>("rehearse", reject_repeats: true) catch e { return cli.report(e) }
   has_passed = run(options) catch failure {
     return match failure {
-      :refused(message) => io.report(2, "rehearse: {system.unquoted_line(message)}")
-      :failed(message) => io.report(1, "rehearse: {system.unquoted_line(message)}")
+      :refused(message) => io.report(exit_refused, "rehearse: {system.unquoted_line(message)}")
+      :failed(message) => io.report(exit_failed, "rehearse: {system.unquoted_line(message)}")
     }
   }
 
-  if has_passed { 0 } else { 3 }
+  if has_passed { exit_ok } else { exit_lost_early }
 }
