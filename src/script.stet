@@ -70,20 +70,34 @@ fn parse_event(line_number: Int, line: [u8]) -> Event {
   Event { line_number, at: date.at(time_of_day), action: parse_action(after_time) }
 }
 
+// A line that isn't blank, without the blank space around it.
+type FilledLine { number: Int, bytes: [u8] }
+
+// Walks a script's lines, and skips the blank ones.
+type FilledLines { rest: ByteParts, last_number: Int = 0 }
+
+fn FilledLines.new(source: [u8]) -> FilledLines { FilledLines { rest: source.split('\n') } }
+
+FilledLines is Iterator {
+  fn next(edit self) -> FilledLine? {
+    while @rest.next() is some(line) {
+      @last_number += 1
+      bytes = line.trim()
+      if not bytes.is_empty() { return FilledLine { number: @last_number, bytes } }
+    }
+
+    none
+  }
+}
+
 // Lines that end in only a carriage return would be read as one comment or one message. In a script
 // that has other lines, a carriage return is taken to be part of the text.
 fn check_line_endings(source: [u8]) {
-  var suspect: Int? = none, line_number = 0
-  for raw_line in source.split('\n') {
-    line_number += 1
-    line = raw_line.trim()
-    if line.is_empty() { continue }
-    if suspect is not none or not line.has('\r') { return }
-    suspect = line_number
-  }
-
-  if suspect is some(number) {
-    fail InvalidLine { line_number: number, problem: :carriage_return }
+  var lines = FilledLines.new(source)
+  first = lines.next() else return
+  is_only_line = lines.next() is none
+  if is_only_line and first.bytes.has('\r') {
+    fail InvalidLine { line_number: first.number, problem: :carriage_return }
   }
 }
 
@@ -91,13 +105,11 @@ pub fn parse(contents: [u8]) -> List<Event> {
   source = contents.strip_prefix(byte_order_mark) else contents
   check_line_endings(source)
 
-  var events = List<Event>(), line_number = 0
-  for raw_line in source.split('\n') {
-    line_number += 1
-    line = raw_line.trim()
-    if line.is_empty() or line.starts_with("#") { continue }
-    event = parse_event(line_number, line) catch problem {
-      fail InvalidLine { line_number, problem }
+  var events = List<Event>()
+  for line in FilledLines.new(source) {
+    if line.bytes.starts_with("#") { continue }
+    event = parse_event(line.number, line.bytes) catch problem {
+      fail InvalidLine { line_number: line.number, problem }
     }
 
     events.push(event)
