@@ -6,7 +6,7 @@ import ./changes { Change, StoredFile, Written }
 import ./history { History, Step }
 import ./line_format { Line, LineFormat }
 import ./repeats { Draft, Repeats }
-import ./rotation { NumberedFile, Policy, Rotation }
+import ./rotation { ErrorSearch, NumberedFile, Policy, Rotation }
 import ./script { Event }
 
 pub const folder_name = "new"
@@ -48,10 +48,15 @@ fn format(draft: Draft) -> Line {
   LineFormat.format(draft.at, "REPEAT", "{count} more: {message.level.label} {message.text}")
 }
 
+// Where a line's words are, counting from 0. A summary begins DATE TIME REPEAT COUNT more: LEVEL.
+const label_word = 2           // a level, or REPEAT
+const repeated_level_word = 5  // the level of the messages that a summary counts
+
 // Whether a line that `format` made is an ERROR, or a summary of some.
 fn is_error(line: [u8]) -> Bool {
-  label = line.words().get(2)
-  (if label == "REPEAT" { line.words().get(5) } else { label }) == "ERROR"
+  label = line.words().get(label_word)
+  level = if label == "REPEAT" { line.words().get(repeated_level_word) } else { label }
+  level == "ERROR"
 }
 
 // Starts from nothing but what's in the folder, and carries on with the newest file.
@@ -85,7 +90,7 @@ fn Logger.write(edit self, folder: io.Folder, drafts: [Draft]) -> List<Change> {
 
     // The closed files' total and their ages only change when a file is started.
     if started is none { continue }
-    while @rotation.prune_one(@policy, @finds_error(folder)) is some(oldest) {
+    while @rotation.prune_one(@policy, @search_oldest(folder)) is some(oldest) {
       folder.remove(file_name(oldest), durable: false)
       changes.push(:pruned)
     }
@@ -96,12 +101,13 @@ fn Logger.write(edit self, folder: io.Folder, drafts: [Draft]) -> List<Change> {
 
 // Looks for an ERROR in the oldest closed file, if one would save it. It goes by what's on the
 // disk, so a restart makes no difference, and reads a file at most once in a run.
-fn Logger.finds_error(edit self, folder: io.Folder) -> Bool {
-  oldest = @rotation.file_in_doubt(@policy) else return false
-  if @error_file == oldest.number { return true }
+fn Logger.search_oldest(edit self, folder: io.Folder) -> ErrorSearch {
+  oldest = @rotation.file_in_doubt(@policy) else return :skipped
+  if @error_file == oldest.number { return :found }
   holds_error = folder.read(file_name(oldest)).split('\n').any(line => is_error(line))
-  if holds_error { @error_file = oldest.number }
-  holds_error
+  if not holds_error { return :not_found }
+  @error_file = oldest.number
+  :found
 }
 
 fn Logger.close_file(edit self) {

@@ -14,6 +14,9 @@ pub data Policy {
 
 pub data NumberedFile { number: Int, day: time.Date, size: Size }
 
+// What came of looking for an ERROR in the oldest closed file.
+pub type ErrorSearch = found | not_found | skipped
+
 pub type Rotation {
   pub readonly closed: Deque<NumberedFile> = Deque(),
   pub readonly open: NumberedFile? = none,
@@ -134,8 +137,10 @@ pub fn Rotation.file_in_doubt(self, policy: Policy) -> NumberedFile? {
 }
 
 // Forgets and returns the next file to remove, or returns none if the rest should be kept.
-// `holds_error` is about the oldest closed file, and only matters if that's in doubt.
-pub fn Rotation.prune_one(edit self, policy: Policy, holds_error: Bool) -> NumberedFile? {
+pub fn Rotation.prune_one(edit self, policy: Policy, search: ErrorSearch) -> NumberedFile? {
+  // The search may be skipped only if an ERROR would make no difference.
+  proved require if search is :skipped { @is_over(policy, true) == @is_over(policy, false) }
+
   // It takes the oldest closed file, and leaves all the others.
   claim @open == old @open
   claim if result is some(pruned) {
@@ -145,17 +150,17 @@ pub fn Rotation.prune_one(edit self, policy: Policy, holds_error: Bool) -> Numbe
     @closed.items() == old @closed.items()
   }
 
-  claim (result is not none) == old @is_over(policy, holds_error)
+  claim (result is not none) == old @is_over(policy, search is :found)
 
   // No ERROR keeps the closed files over their room, and while they fit, none goes within its days.
   claim if result is none { @closed.items().sum(file => file.size) <= policy.keep_bytes }
-  claim if holds_error and result is some(pruned) and @open is some(open) {
+  claim if search is :found and result is some(pruned) and @open is some(open) {
     open.day.day_number() - pruned.day.day_number() > policy.keep_error_days
       or pruned.size + @closed.items().sum(file => file.size) > policy.keep_bytes
   }
 
   oldest = try @closed.first()
-  if not @must_prune(policy, holds_error) { return none }
+  if not @must_prune(policy, search is :found) { return none }
   @closed_bytes -= oldest.size
   @closed.pop_front()
 }

@@ -32,11 +32,11 @@ test cause_for {
 // `errors` are the numbers of the files that hold an ERROR.
 fn numbers_pruned(files: [(Int, Size)], errors: [Int] = []) -> List<Int> {
   var rotation = with_files(files), numbers = List<Int>()
-  while rotation.prune_one(limits, errors.has(numbers.size + 1)) is some(file) {
+  loop {
+    search: ErrorSearch = if errors.has(numbers.size + 1) { :found } else { :not_found }
+    file = rotation.prune_one(limits, search) else return numbers
     numbers.push(file.number)
   }
-
-  numbers
 }
 
 test "closed files are pruned, oldest first, until they fit" {
