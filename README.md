@@ -2,14 +2,66 @@
 
 Before you change how logs are kept, find out which lines you'd lose. This command plays one script
 of messages and restarts through an old logger, written in C, and through a new rotation policy.
-They write real files in `DIR/old` and `DIR/new`, and a report says where those first differ and
-which lines only one of them kept. With `--protect`, it says whether the new limits are safe, and
-which ones would be.
+They write real files in two folders, and a report compares those. Its main job is to approve new
+limits: it says whether they would lose an important message sooner than the old logger does, and
+which limits wouldn't.
 
-## Running it
-It needs a C compiler to build. Keep the folder `main.foreign` beside the program.
+## Approving new limits
+You need a C compiler to build the program. If you move it, keep the folder `main.foreign` beside it.
 
     stet build
+
+The script examples/crash_loop.txt has a disk failure, three quiet days and then a crash loop. Each
+of its lines is a message or a restart, like these:
+
+    2027-03-02 03:15:00 ERROR disk failed
+    2027-03-05 09:00:01 restart
+
+Suppose that the old logger keeps three backups, and you'd like to keep two days of logs instead.
+This asks whether that's safe for messages at WARN or above:
+
+    tmp/main examples/crash_loop.txt --out tmp/crash --old-backups 3 --new-keep-days 2 --protect WARN
+
+The loggers write in `tmp/crash/old` and `tmp/crash/new`, which mustn't exist yet, and the report
+ends with this:
+
+    Lost early at WARN or above: 2 messages
+      line 3: 2027-03-02 03:15:00 ERROR disk failed  (new: line 7, old: line 9)
+      line 4: 2027-03-02 03:20:00 WARN  running on one disk  (new: line 7, old: line 9)
+
+      level  messages  old lost  new lost  lost early
+      DEBUG         1         0         0           0
+      INFO          5         2         1           1
+      WARN          1         1         1           1
+      ERROR         1         1         1           1
+
+    Smallest limits that pass: --new-keep-bytes 160 --new-keep-days 3
+    FAIL
+
+A message is *lost early* if the new policy loses it strictly sooner than the old logger, even if
+both have lost it by the end. Two days aren't enough here, but a run with the suggested limits ends
+with `PASS`:
+
+    tmp/main examples/crash_loop.txt --out tmp/safe --old-backups 3 --protect WARN \
+      --new-keep-bytes 160 --new-keep-days 3
+
+`--protect LEVEL` protects the messages at that level or above, in the order DEBUG, INFO, WARN,
+ERROR. Any other value, even `warn`, is refused. The option changes nothing in the two folders.
+- The list has each protected message that was lost early, and when each logger lost it: at a script
+  line, at the script's `end`, which comes after the last line, or `never`.
+- The table has all four levels, protected or not. "old lost" and "new lost" are as of the end.
+- The bytes are the fewest that pass with no limit on days, and the days are the fewest that pass
+  with those bytes. They hold for this script, these two file sizes, this many old backups and this
+  `--new-keep-error-days`. They don't depend on the `--new-keep-bytes` or `--new-keep-days` that you
+  gave. Both may be 0. Finding them writes no files, and doesn't make a run much slower.
+- The last line is `PASS`, with exit code 0, if the list is empty, or else `FAIL`, with exit code 3.
+- A script with no messages is refused, even if it has comments or restarts. One whose messages are
+  all below the level passes.
+
+## Comparing the two folders
+Every report says where the files first differ, and what became of each one. Without `--protect`,
+there's no verdict, and the report ends with what each logger has lost by the end of the script.
+
     tmp/main examples/night.txt --out tmp/night --old-max-bytes 120 --old-backups 2
 
 That prints:
@@ -47,18 +99,7 @@ also say why it went. It's `too old` if it was then past its own limit on age, c
 an ERROR, even if room was short too. Otherwise it's `no room`: the closed files were over
 `--new-keep-bytes`.
 
-A script has a line for each event, and its times are the made-up clock, in UTC. The levels are
-DEBUG, INFO, WARN and ERROR. Blank lines, and lines that begin with `#`, are skipped. A script has to
-be UTF-8, and spaces and tabs around a message's text are dropped.
-
-    2027-01-06 23:58:30 ERROR upload timed out
-    2027-01-07 00:01:02 restart
-
-Lines have to end in LF or CR LF. A script is refused if it has just one line that isn't blank, and
-that line has a carriage return with more than blank space on both sides of it. **That's the only
-case that's caught.** In any other script, such a carriage return doesn't end its line, so what
-follows is part of the same message or comment. `tr '\r' '\n'` mends a script with mixed endings.
-
+## Options and exit codes
 | Option | Meaning | Default |
 |-|-|-|
 | `--out DIR` | Where to make `old` and `new`, which mustn't exist yet | required |
@@ -77,12 +118,20 @@ gives 3. It exits with 2 if it refuses the options, the script or the folder, an
 rehearsal fails. A pipe that's closed early gives 141, and C code that crashes or can't be called
 gives 101.
 
-The script is held in memory: two million messages (100 MB) took 20 seconds and 800 MB. Thousands of
-kept files make both loggers slow. The old one renames every backup at each rotation, so keeping
-4,000 took 80 seconds. The new one looks at every file at each restart, so 4,000 days with a restart
-in each took 8 seconds.
+## Writing a script
+A script is UTF-8 text with a line for each event. A line has a date and a time, which are the
+made-up clock in UTC, and then either `restart` or a level and the message's text. The levels are
+DEBUG, INFO, WARN and ERROR. Blank lines, and lines that begin with `#`, are skipped.
 
-## When the clock goes back
+The fields are parted by spaces, and a tab in place of one refuses the script. Spaces, tabs and form
+feeds around a message's text are dropped.
+
+Lines have to end in LF or CR LF. A script is refused if it has just one line that isn't blank, and
+that line has a carriage return with more than blank space on both sides of it. **That's the only
+case that's caught.** In any other script, such a carriage return doesn't end its line, so what
+follows is part of the same message or comment. `tr '\r' '\n'` mends a script with mixed endings.
+
+### When the clock goes back
 Lines are played in the order given, and **a verdict holds only for that order.** `cat app.log*` puts
 the newest file first, so no file ever ages, and limits that would lose messages can pass. Join
 rotated logs oldest first, which is from the highest number down to `app.log`:
@@ -96,59 +145,6 @@ If any message or restart is earlier than the one just before it, the report's s
 It names the longest step back, or the first of several as long. With `--protect`, it comes again
 just before the suggested limits. It doesn't change the verdict or the exit code.
 
-## Keeping files with an ERROR for longer
-With `--new-keep-days 1 --new-keep-error-days 7`, the new policy keeps a closed file for a day, or
-for seven if it holds an ERROR. That's a message of that level, or a `REPEAT` line that counts some.
-- It only lengthens a file's life, so it changes no files without a smaller `--new-keep-days`.
-- `--new-keep-bytes` still covers all the closed files, and an ERROR doesn't save one from that.
-- **Pruning still takes the oldest file first.** So the quiet files after one with an ERROR stay for
-  as long as it does, and take up room.
-
-The logger finds an ERROR by reading the oldest file when one would save it, so restarts don't
-matter. On two million messages that took no time that could be measured. Keeping a file of 1 MB for
-2,000 days, with a restart in each, added about 2 seconds.
-
-## Approving new limits
-`--protect LEVEL` protects the messages at that level or above, in the order DEBUG, INFO, WARN,
-ERROR. A message is *lost early* if the new policy loses it strictly sooner than the old logger,
-even if both have lost it by the end. Any other value of the option, even `warn`, is refused.
-
-    tmp/main examples/crash_loop.txt --out tmp/crash --old-backups 3 --new-keep-days 2 --protect WARN
-
-The report then ends with this, in place of its three lists of losses:
-
-    Lost early at WARN or above: 2 messages
-      line 3: 2027-03-02 03:15:00 ERROR disk failed  (new: line 7, old: line 9)
-      line 4: 2027-03-02 03:20:00 WARN  running on one disk  (new: line 7, old: line 9)
-
-      level  messages  old lost  new lost  lost early
-      DEBUG         1         0         0           0
-      INFO          5         2         1           1
-      WARN          1         1         1           1
-      ERROR         1         1         1           1
-
-    Smallest limits that pass: --new-keep-bytes 160 --new-keep-days 3
-    FAIL
-
-- The list has each protected message that was lost early, and when each logger lost it: at a script
-  line, at the script's `end`, or `never`.
-- The table has all four levels, protected or not. "old lost" and "new lost" are as of the end.
-- The bytes are the fewest that pass with no limit on days, and the days are the fewest that pass
-  with those bytes. They hold for this script, these two file sizes, this many old backups and this
-  `--new-keep-error-days`. They don't depend on the `--new-keep-bytes` or `--new-keep-days` that you
-  gave. Both may be 0. Finding them writes no files, and doesn't make a run much slower.
-- The last line is `PASS`, with exit code 0, if the list is empty, or else `FAIL`, with exit code 3.
-- A script with no messages is refused, even if it has comments or restarts. One whose messages are
-  all below the level passes.
-
-So this one passes:
-
-    tmp/main examples/crash_loop.txt --out tmp/safe --old-backups 3 --protect WARN \
-      --new-keep-bytes 160 --new-keep-days 3
-
-The option changes nothing in the two folders. On two million messages, nearly all lost early, it
-added half a second and 200 MB.
-
 ## The two loggers
 Both format their lines with legacy/logline.c.
 
@@ -161,9 +157,41 @@ Both format their lines with legacy/logline.c.
 | Repeats | `last message repeated 2 times`, dated when it's written | `REPEAT 2 more: ERROR upload timed out`, dated by the last repeat |
 | Pruning | By the number of closed files | By their total size, and their age, which may be greater for a file with an ERROR |
 
+### Keeping files with an ERROR for longer
+With `--new-keep-days 1 --new-keep-error-days 7`, the new policy keeps a closed file for a day, or
+keeps the whole file for seven if it holds an ERROR. That's a message of that level, or a `REPEAT`
+line that counts some. The word in another level's text doesn't count.
+- The option only lengthens a file's life, so it changes no files without a smaller
+  `--new-keep-days`.
+- `--new-keep-bytes` still covers all the closed files, and an ERROR doesn't save one from that.
+- **Pruning still takes the oldest file first.** So the quiet files after one with an ERROR stay for
+  as long as it does, and take up room.
+
+The logger finds an ERROR by reading the oldest file when one would save it, so a restart doesn't
+change what's kept.
+
+## Speed, memory and other limits
+- **A long script takes time and memory,** since all of it is held at once. Two million messages
+  (100 MB) took 20 seconds and 800 MB. With nearly all of them lost early, `--protect` added half a
+  second and 200 MB. Looking for ERRORs added no time that could be measured. If nothing is pruned,
+  memory is about seven times the script's size, so 2.4 GB took 16 GB.
+- **Restarts are slow with even hundreds of kept files,** since the new logger looks at every file
+  at each restart. A day with a restart in each second took 14 seconds, but 131 after 730 daily
+  files. A script of 4,000 days with a restart in each took 8 seconds.
+- **Thousands of backups make the old logger slow,** since it renames every one at each rotation.
+  Keeping 4,000 took 80 seconds.
+- **A file that's kept for its ERROR may be read again after each restart.** Keeping one of 1 MB for
+  2,000 days, with a restart in each, added about 2 seconds. Keeping one of about 50 MB through 1,000
+  restarts took 42 seconds, against 8 when it wasn't kept for its ERROR.
+- **The C code's sandbox refuses some `--out` folders,** with exit code 2. They include your home
+  folder, the program's own folder and those on the system's shared-memory disk.
+
 ## What's proved
-**The new policy's decisions.** Carrying them out on the disk is only tested, apart from the last
-rule here and what the audit below checks.
+Nothing is proved about the C code. Each proof below also stops somewhere, and
+[What's only tested](#whats-only-tested) says where, under the same headings.
+
+**The new policy.** The proofs cover its decisions. Only the last of these rules is about what it
+does on the disk.
 - Each line goes whole into one file of its own day. A file passes the size limit only if it has a
   single line, and the reason that's given for starting a file is true.
 - Each message is either written or counted, exactly once. It's counted only if it repeats the one
@@ -171,21 +199,19 @@ rule here and what the audit below checks.
 - Pruning takes the oldest closed file, and never the open one. It does so just when the closed
   files take too much room, or that file is too old. When it stops, they fit in their room.
 - Within `--new-keep-error-days`, a file that's known to hold an ERROR is pruned only for room.
-  Finding the ERROR in the file, even after a restart, is only tested, and checked by the audit.
 - A restart keeps track of every file that it finds, and a new file's number is higher than all of
-  theirs. Finding the files and their sizes is only tested.
+  theirs.
 - The new logger never replaces, renames or shortens a file, and removes only those that pruning
   picked.
 
 **The report and the verdict.** These go by each logger's *history* of what it wrote and pruned, and
-when. The audit checks the history against the folder at the end, but takes the logger's word for the
-script line at which it pruned. It's only tested that the two histories aren't mixed up, and that the
-answers are printed rightly, including the word PASS or FAIL.
+when. The audit below checks the history against the folder at the end, but takes the logger's word
+for the script line at which it pruned.
 - In a history, each message belongs to exactly one line, in order: its own, or a count of repeats.
 - A message is called lost just when its line was pruned, or is an old-style count with no message
   left before it.
-- A message that isn't called lost has a kept line with its level and text. That relies on the line
-  format, which is only tested, and on the wording of a `REPEAT` line, which the audit checks.
+- A message that isn't called lost has a kept line with its level and text, provided that the line
+  format and the wording of a `REPEAT` line are right.
 - Each lost message is put under the right one of "both", "only old" and "only new", and no other
   message is.
 - If any file differs, in its lines or because just one logger pruned it, the first such file is the
@@ -197,9 +223,7 @@ answers are printed rightly, including the word PASS or FAIL.
   order, and the point at which each logger lost them.
 
 **The limits.** These are proved of the audit's own copy of the rule for pruning, given each file's
-size and day and whether it holds an ERROR. They hold even if the clock goes backward. It's only
-tested that the search for limits is given this run's files and `--new-keep-error-days`, and that a
-real rerun then passes or fails.
+size and day and whether it holds an ERROR. They hold even if the clock goes backward.
 - One of the new policy's files counts as needed for just as long as the old logger has one of its
   protected messages.
 - The suggested limits keep every file while it's needed. Fewer bytes don't, whatever the days, and
@@ -207,20 +231,20 @@ real rerun then passes or fails.
 - `--new-keep-error-days` never makes a file go sooner. It changes nothing if it's at most
   `--new-keep-days`, or there's no limit on days.
 - A pruned file is too old just when it would have gone even if there had been room for it. If it
-  had no room, it would have gone even with no limit on days. It's only tested that each row of the
-  table gets its own file's reason.
+  had no room, it would have gone even with no limit on days.
 
 **The clock.** A step back is found just when the script's messages and restarts aren't in order of
-time. Every one is counted, and the one that's named is the first of the longest. Printing the
-warning, in both its places, is only tested.
+time. Every one is counted, and the one that's named is the first of the longest.
 
 **Earlier rehearsals.** Neither logger starts unless this run found that `old` and `new` were both
-missing. It's only tested that the loggers then write in those folders, and that two runs at the
-same time can't both get them.
+missing.
+
+**The audit.** A history passes only if its lines and counts match the script's messages, it meets
+the rule on pruning, and its kept files match those that were read back.
 
 ## What's checked on each run
-Nothing is proved about the C code, which runs in a sandbox that can write only below `--out`.
-There's no report unless each logger's history passes an audit:
+The C code runs in a sandbox that can write only below `--out`. There's no report unless each
+logger's history passes an audit:
 - Its lines and repeat counts, including the pruned ones, match the script's messages in order.
 - Each count's own line gives the number of repeats and their level. A `REPEAT` line also gives
   their text, and the time of the last.
@@ -233,24 +257,39 @@ The audit would pass a file that's too large or spans two days, or one that was 
 before the end. It uses the same options, script reader and line format as the loggers, so it can't
 catch a mistake in those.
 
-It's proved that a history passes only if it meets the first of these checks, the rule on pruning and
-the comparison with the files that were read back. The rest of the audit is only tested: reading a
-count's line, finding each file's size, day and whole text, reading the folder, and that a good
-history passes.
-
 ## What's only tested
-- Reading the script, turning the options into limits, and the line format.
-- Refusing an option that's given twice or lines that end in only a carriage return, and that a run
-  whose options or script are refused makes neither folder.
-- The files' names, when each logger really rotates, and how the old one dates a count. Generated
-  scripts compare each logger's folder with a plain model (src/models.tests).
-- When each logger prunes. The old one's history is compared with its folder after every call. The
-  new one prunes at the line that starts a file, so its closed files fit after every script line.
-- The report's wording. Generated scripts and options compare each of its sections with the models,
-  and with what can be read in the folders.
-- With `--protect`, the table of levels, that a pass exits with 0, and that the folders are the same
-  as without it. Generated scripts are also rerun with the suggested limits, and with one byte or
-  one day less.
-- That picking a file to prune stays quick, even among a million.
-- What the command says after an I/O error in either logger, and that it leaves an earlier or a
-  simultaneous rehearsal alone.
+**The new policy.** Carrying out its decisions on the disk is only tested, apart from the last rule
+that's proved of it and what the audit checks. So is finding the files and their sizes at a restart.
+Finding an ERROR in a file, even after a restart, is only tested, and checked by the audit. A test
+also shows that picking a file to prune stays quick, even among a million.
+
+**Both loggers.** The line format, the files' names, when each logger really rotates and prunes, and
+how the old one dates a count are only tested. Generated scripts compare each logger's folder with a
+plain model (src/models.tests). The old logger's history is compared with its folder after every
+call. The new one prunes at the line that starts a file, so its closed files fit after every script
+line.
+
+**The report and the verdict.** It's only tested that the two histories aren't mixed up, and that the
+answers are worded and printed rightly, including the word PASS or FAIL. Generated scripts and
+options compare each section with the models, and with what can be read in the folders
+(src/end_to_end/report_model.tests). With `--protect`, it's only tested that the table of levels is
+right, that a pass exits with 0, and that the folders are the same as without it.
+
+**The limits.** It's only tested that the search for limits is given this run's files and
+`--new-keep-error-days`, and that a real rerun then passes or fails. Generated scripts are rerun with
+the suggested limits, and with one byte or one day less. It's also only tested that each row of the
+table of files gets its own file's reason for being pruned.
+
+**The clock.** Printing the warning, in both its places, is only tested.
+
+**Earlier rehearsals.** It's only tested that the loggers write in the folders that this run made and
+leave an earlier or a simultaneous rehearsal alone, and that two runs at the same time can't both get
+the folders.
+
+**The audit.** Reading a count's line, finding each file's size, day and whole text, and reading the
+folder are only tested. It's also only tested that a good history passes.
+
+**Input and failures.** Reading the script and turning the options into limits are only tested. So
+are refusing an option that's given twice or lines that end in only a carriage return, that a run
+whose options or script are refused makes neither folder, and what the command says after an I/O
+error in either logger.
