@@ -113,8 +113,8 @@ an ERROR, even if room was short too. Otherwise it's `no room`: the closed files
 
 An option that's given twice is refused, even with the same value.
 
-It exits with 0 after a report, whatever was lost, unless `--protect` finds an early loss, which
-gives 3. It exits with 2 if it refuses the options, the script or the folder, and with 1 if the
+The command exits with 0 after a report, whatever was lost, unless `--protect` finds an early loss,
+which gives 3. It exits with 2 if it refuses the options, the script or the folder, and with 1 if the
 rehearsal fails. A pipe that's closed early gives 141, and C code that crashes or can't be called
 gives 101.
 
